@@ -1,0 +1,26 @@
+// The routes for datasets. A dataset is a name for a grid, which files then fill in.
+import error
+import server/http { Request, Response, Staff }
+import server/verbs { Verbs }
+import ./descriptions { GridJson }
+import ./state { Name, database }
+
+// These leave room for a description that lists every value of the longest axes.
+pub const description_limits = http.Options { max_body: 128 << 20, memory: 1 << 30, cpu: 5s }
+
+pub fn add_routes(edit router: http.Router<Text>) {
+  router.with(description_limits, group => group.write("PUT /datasets/:dataset", declare))
+}
+
+fn declare(caller: Staff<Text>, request: Request, dataset: Name, given: GridJson) -> Response {
+  grid = request.compute(() => Frozen.of(given.to_grid()))
+  database.write(request, caller, (state, _) => {
+    if state.datasets.get(dataset) is some(declared) {
+      if declared == grid { return http.empty(204) }
+      fail error.conflict("that dataset has another grid", code: "grid_differs")
+    }
+
+    state.datasets.insert(dataset, grid)
+    http.empty(201)
+  })
+}

@@ -1,0 +1,57 @@
+import server/scenarios { anonymous, power_loss, start }
+import ./scenes { Sketch, is_refused, staff, with_server }
+
+with scenarios
+
+test "a dataset keeps the grid that it was declared with" {
+  with_server(() => {
+    expect scenes.declare(Sketch {}).status() == 201
+    power_loss()
+    start([])
+    expect scenes.declare(Sketch {}).status() == 204
+    expect scenes.declare(Sketch { latitude: `{"values":[30,0,-30]}` }).status() == 204
+    expect is_refused(scenes.declare(Sketch { depth: `{"values":[1]}` }), 409, "grid_differs")
+  })
+}
+
+test "only staff can declare a dataset" {
+  with_server(() => {
+    forger = anonymous().with_header("authorization", "Bearer [REDACTED]")
+    for client in [anonymous(), forger] {
+      expect client.put("/datasets/sea", Sketch {}.grid()).status() == 401
+    }
+  })
+}
+
+test "a name that would need escaping is refused" {
+  with_server(() => {
+    expect staff().put("/datasets/a%20b", Sketch {}.grid()).status() == 404
+  })
+}
+
+test "a grid that makes no sense is refused, with the field at fault" {
+  fine = `{"start":0,"step":0.00001,"count":1000000}`
+  cases = [
+    ("cell.fill", Sketch { cell: `{"size":2,"format":"x","fill":"2e"}` }),
+    ("cell.fill", Sketch { cell: `{"size":1,"format":"x","fill":"zz"}` }),
+    ("cell.size", Sketch { cell: `{"size":0,"format":"x","fill":""}` }),
+    ("axes.time", Sketch { time: `{"start":"9999-12-31T00:00:00Z","step":86400,"count":2}` }),
+    ("axes.time", Sketch { time: `{"start":"2026-01-01T00:00:00Z","step":1e12,"count":99}` }),
+    ("axes.depth", Sketch { depth: `{"values":[]}` }),
+    ("axes.depth", Sketch { depth: `{"values":[1,2,1]}` }),
+    ("axes.depth", Sketch { depth: `{"values":[1],"count":1}` }),
+    ("axes.depth", Sketch { depth: `{"start":0,"step":0,"count":2}` }),
+    ("axes.depth", Sketch { depth: `{"start":0,"step":1e300,"count":2}` }),
+    ("axes.depth.count", Sketch { depth: `{"start":0,"step":1,"count":0}` }),
+    ("axes.latitude", Sketch { latitude: `{"start":80,"step":10,"count":3}` }),
+    ("axes.longitude", Sketch { longitude: `{"start":0,"step":90,"count":5}` }),
+    ("axes", Sketch { depth: fine, latitude: fine, longitude: fine }),
+  ]
+
+  with_server(
+    () => for (field, sketch) in cases {
+      reply = scenes.declare(sketch)
+      expect reply.status() == 400 and reply.text_at("field") == field
+    }
+  )
+}

@@ -1,0 +1,97 @@
+// Cells, axes and grids as they're written in JSON.
+import codec
+import error
+import json { Json }
+import time
+import ./axes { Axis, Coordinate, PerAxis, per_axis }
+import ./grids { Cell, Fill, Format, Grid, PointCount, Points, max_points }
+
+// `fill` is the bytes of a missing cell, in hex.
+pub data CellJson is Json { size: Int, format: Format, fill: Text }
+
+// An axis has either `values`, or `start`, `step` and `count`. A step in time is in seconds.
+pub data AxisJson<T> {
+  values: List<T>? = none,
+  start: T? = none,
+  step: F64? = none,
+  count: PointCount? = none,
+}
+
+pub AxisJson<T: Json> is Json
+
+pub data AxesJson is Json {
+  time: AxisJson<time.Timestamp>,
+  depth: AxisJson<F64>,
+  latitude: AxisJson<F64>,
+  longitude: AxisJson<F64>,
+}
+
+pub data GridJson is Json { cell: CellJson, axes: AxesJson }
+
+pub fn invalid(field: Str, reason: error.Sentence) -> error.Error {
+  error.with_field(error.bad_request(reason, code: "invalid"), field)
+}
+
+fn invalid_axis(axis: Axis, reason: error.Sentence) -> error.Error {
+  invalid("axes.{axis.name}", reason)
+}
+
+pub fn CellJson.to_cell(self) -> Cell {
+  bytes = codec.from_hex(@fill) else fail invalid("cell.fill", "must be in hex")
+  if bytes.size != @size {
+    fail invalid("cell.fill", "must have as many bytes as the cell's size")
+  }
+
+  fill = Fill.of(bytes) else fail invalid("cell.size", "must be 1 to 256")
+  Cell { format: @format, fill }
+}
+
+// Returns the coordinates along one axis, in the order that they were given.
+pub fn AxesJson.coordinates(self, axis: Axis) -> List<Coordinate> {
+  match axis {
+    :time => expand(axis, @time, stamp => stamp.moment().micros())
+    :depth => expand(axis, @depth, number => axis.to_units(number))
+    :latitude => expand(axis, @latitude, number => axis.to_units(number))
+    :longitude => expand(axis, @longitude, number => axis.to_units(number))
+  }
+}
+
+fn expand<T>(axis: Axis, given: AxisJson<T>, to_units: fn(T) -> Int?) -> List<Coordinate> {
+  match given {
+    AxisJson { values: some(values), start: none, step: none, count: none } => {
+      if not (1 <= values.size <= max_points) {
+        fail invalid_axis(axis, "must have 1 to {max_points} values")
+      }
+
+      values.map(value => checked(axis, to_units(value)))
+    }
+    AxisJson { values: none, start: some(start), step: some(step), count: some(count) } => {
+      first = checked(axis, to_units(start))
+      stride = axis.to_units(step) else fail invalid_axis(axis, "has too large a step")
+      List.filled_by(count, i => checked(axis, stride.checked_mul(i)?.checked_add(first)))
+    }
+    else => fail invalid_axis(axis, "must have either values, or start, step and count")
+  }
+}
+
+fn checked(axis: Axis, units: Int?) -> Coordinate {
+  if units is some(coordinate) and axis.allows(coordinate) { return coordinate }
+  fail invalid_axis(axis, "has a value that's out of range")
+}
+
+pub fn GridJson.to_grid(self) -> Grid {
+  cell = @cell.to_cell()
+  points = per_axis(axis => {
+    Points.of(@axes.coordinates(axis).sorted()) else fail invalid_axis(axis, "repeats a value")
+  })
+
+  if not grids.is_under_a_turn(points.longitude) {
+    fail invalid_axis(:longitude, "must span less than 360 degrees")
+  }
+
+  if not grids.is_addressable(cell, points) {
+    fail invalid("axes", "must describe at most {grids.max_grid_bytes} bytes")
+  }
+
+  Grid { cell, axes: points }
+}

@@ -1,0 +1,36 @@
+// A grid is the set of points that a dataset may have cells for, and what such a cell looks like.
+import ./axes { Coordinate, PerAxis, full_turn }
+
+pub const max_points = 1_000_000
+pub const max_grid_bytes = 1 << 56
+
+pub type PointCount = Int where 1 <= it <= max_points
+pub type Format = Text where 1 <= it.size <= 200
+pub type Fill = List<u8> where 1 <= it.size <= 256
+
+// The server never interprets a cell. `format` is the staff's name for its type, byte order and
+// unit, which keeps cells of the same size but another meaning apart.
+pub data Cell { format: Format, fill: Fill }
+
+pub fn Cell.size(self) -> Int { @fill.size }
+
+// The points of one of a grid's axes.
+pub type Points = List<Coordinate> where 1 <= it.size <= max_points and is_rising(it)
+
+fn is_rising(points: [Coordinate]) -> Bool {
+  points.is_sorted() and every i in 1..points.size { points[i - 1] != points[i] }
+}
+
+pub data Grid { cell: Cell, axes: PerAxis<Points> }
+  where is_under_a_turn(axes.longitude) and is_addressable(cell, axes)
+
+// If this holds, no two longitudes are the same meridian.
+pub fn is_under_a_turn(longitudes: Points) -> Bool {
+  longitudes[longitudes.size - 1] - longitudes[0] < full_turn
+}
+
+// If this holds, no offset in a file or a slice can overflow.
+pub fn is_addressable(cell: Cell, axes: PerAxis<Points>) -> Bool {
+  cells = i128(axes.time.size) * axes.depth.size * axes.latitude.size * axes.longitude.size
+  cells * cell.size() <= max_grid_bytes
+}

@@ -1,0 +1,43 @@
+// An HTTP store of gridded files, which serves slices of them. NOTES.md has its rules.
+import cores
+import settings
+import system
+import server/auth
+import server/config
+import server/http
+import server/saved_state
+import ./datasets
+import ./state { database }
+
+const staff_role = 1
+
+fn add_routes(edit router: http.Router<Text>) {
+  datasets.add_routes(edit router)
+  router.health("/healthz", () => true)
+}
+
+// STAFF_TOKENS lists the staff, as name:token pairs. HOSTS lists the names that the server answers
+// to, and DATA is the folder for its data.
+fn main() {
+  system.private_file_modes()
+  host = settings.host("HOST") else "127.0.0.1"
+  port = settings.port("PORT") else 8080
+  staff = config.tokens_from_env("STAFF_TOKENS")
+  http_config = http.Config { max_body: 65_536, staff_role, logged_params: ["dataset"] }
+
+  // Check the settings first, since opening the data may upgrade it, and that can't be undone.
+  http_config.validate(host)
+  with saved_state.Store = database.open() {
+    cores.each(config.core_count(port), _ => {
+      http.serve(
+        host,
+        port,
+        http_config,
+        request => auth.by_proof(auth.verify_token(request.bearer(), staff), staff_role),
+        http.coded_errors,
+        add_routes,
+        store: database.upkeep(),
+      )
+    })
+  }
+}

@@ -1,0 +1,33 @@
+// Helpers for the tests that run the real server on a simulated network, disk and clock.
+import server/scenarios { Reply, TestClient, as_user }
+import ./main
+
+const token = "a-token-for-these-tests"
+
+pub fn with_server(scene: fn()) {
+  scenarios.run(main.main, settings: ["STAFF_TOKENS=ann:{token}"], scene)
+}
+
+pub fn staff() -> TestClient {
+  as_user("ann").with_header("authorization", "Bearer {token}")
+}
+
+pub fn is_refused(reply: Reply, status: Int, code: Str) -> Bool {
+  reply.status() == status and reply.text_at("error") == code
+}
+
+// The parts of a description, in JSON. The defaults make a coarse grid of the whole globe.
+pub data Sketch {
+  cell: Text = `{"size":2,"format":"letters","fill":"2e2e"}`,
+  time: Text = `{"start":"2026-01-01T12:00:00Z","step":86400,"count":3}`,
+  depth: Text = `{"values":[0.5,10,200]}`,
+  latitude: Text = `{"start":-30,"step":30,"count":3}`,
+  longitude: Text = `{"start":-180,"step":90,"count":4}`,
+}
+
+pub fn Sketch.grid(self) -> Text {
+  axes = `"time":` + @time + `,"depth":` + @depth + `,"latitude":` + @latitude + `,"longitude":`
+  `{"cell":` + @cell + `,"axes":{` + axes + @longitude + "}}"
+}
+
+pub fn declare(sketch: Sketch) -> Reply { staff().put("/datasets/sea", sketch.grid()) }
