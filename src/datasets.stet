@@ -1,6 +1,7 @@
 // The routes for datasets. A dataset is a name for a grid, which files then fill in.
 import error
-import server/http { Request, Response, Staff }
+import json { Json }
+import server/http { Anyone, Request, Response, Staff }
 import server/verbs { Verbs }
 import ./descriptions { GridJson }
 import ./state { Name, database }
@@ -10,6 +11,8 @@ pub const description_limits = http.Options { max_body: 128 << 20, memory: 1 << 
 
 pub fn add_routes(edit router: http.Router<Text>) {
   router.with(description_limits, group => group.write("PUT /datasets/:dataset", declare))
+  router.read("GET /datasets", list)
+  router.read("GET /datasets/:dataset", show)
 }
 
 fn declare(caller: Staff<Text>, request: Request, dataset: Name, given: GridJson) -> Response {
@@ -23,4 +26,20 @@ fn declare(caller: Staff<Text>, request: Request, dataset: Name, given: GridJson
     state.datasets.insert(dataset, grid)
     http.empty(201)
   })
+}
+
+type PageSize = Int where 1 <= it <= 1000
+pub data PageWanted is http.Query { from: Text = "", limit: PageSize = 100 }
+
+data DatasetsPage is Json { datasets: List<Text>, next: Text? }
+
+fn list(_: Anyone, request: Request, wanted: PageWanted) -> DatasetsPage {
+  database.read(request, state => {
+    page = state.datasets.all().page(wanted.from, wanted.limit, (name, _) => name)
+    DatasetsPage { datasets: page.items, next: page.next }
+  })
+}
+
+fn show(_: Anyone, request: Request, dataset: Name) -> Response {
+  database.read(request, state => http.json_of(200, descriptions.of_grid(state.grid(dataset))))
 }

@@ -55,3 +55,25 @@ test "a grid that makes no sense is refused, with the field at fault" {
     }
   )
 }
+
+test "anyone can read a grid, in a form that declares the same grid" {
+  with_server(() => {
+    _ = scenes.declare(Sketch { longitude: `{"start":-180,"step":0.083333333333,"count":4320}` })
+    shown = anonymous().get("/datasets/sea")
+    expect shown.json_at("cell") == Sketch {}.cell
+    expect shown.text_at("axes.time.values.2") == "2026-01-03T12:00:00Z"
+    expect shown.json_at("axes.depth") == `{"values":[0.5,10,200]}`
+    expect shown.json_at("axes.longitude.values.4317") == "179.75"
+    expect staff().put("/datasets/sea", shown.body).status() == 204
+    expect anonymous().get("/datasets/lake").status() == 404
+  })
+}
+
+test "datasets are listed in pages" {
+  with_server(() => {
+    for name in ["c", "a", "b"] { _ = staff().put("/datasets/{name}", Sketch {}.grid()) }
+    first = anonymous().get("/datasets?limit=2")
+    expect first.json_at("datasets") == `["a","b"]`
+    expect anonymous().get("/datasets?from={first.text_at("next")}").body == `{"datasets":["c"]}`
+  })
+}

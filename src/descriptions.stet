@@ -95,3 +95,28 @@ pub fn GridJson.to_grid(self) -> Grid {
 
   Grid { cell, axes: points }
 }
+
+pub fn of_cell(cell: Cell) -> CellJson {
+  CellJson { size: cell.size(), format: cell.format, fill: codec.hex(cell.fill) }
+}
+
+pub fn of_axes(coordinates: fn(Axis) -> List<Coordinate>) -> AxesJson {
+  AxesJson {
+    time: AxisJson { values: coordinates(:time).map(timestamp) },
+    depth: of_numbers(:depth, coordinates(:depth)),
+    latitude: of_numbers(:latitude, coordinates(:latitude)),
+    longitude: of_numbers(:longitude, coordinates(:longitude)),
+  }
+}
+
+fn of_numbers(axis: Axis, coordinates: [Coordinate]) -> AxisJson<F64> {
+  AxisJson { values: coordinates.map(coordinate => axis.to_number(coordinate)) }
+}
+
+fn timestamp(micros: Coordinate) -> time.Timestamp {
+  time.Timestamp.of(Moment.checked_from_micros(micros) else panic("a grid's times were checked"))
+}
+
+pub fn of_grid(grid: Grid) -> GridJson {
+  GridJson { cell: of_cell(grid.cell), axes: of_axes(axis => grid.axes.along(axis)) }
+}

@@ -1,4 +1,5 @@
 // The stored data, and the rules that every change to it has to pass.
+import error
 import server/saved_state { Tx }
 import server/store
 import ./grids { Grid }
@@ -18,6 +19,10 @@ pub type State {
 pub State is store.Tables
 
 pub const database = saved_state.Database<State>.new()
+
+pub fn State.grid(self, dataset: Str) -> Frozen<Grid> {
+  @datasets.get(dataset) else fail error.not_found("there's no such dataset")
+}
 
 pub State is saved_state.Stored {
   fn rules(before: State, after: State, edit tx: Tx) {
