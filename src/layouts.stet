@@ -1,0 +1,115 @@
+// Where a file lies in its dataset's grid, and whether it belongs there at all.
+import ./arcs { Arc, Extent }
+import ./axes { Axis, Coordinate, PerAxis, full_turn, per_axis }
+import ./grids { Cell, Grid, Points }
+
+// How an array is stored, from the axis that changes most slowly to the one that changes fastest.
+pub type Order = List<Axis>
+  where it.size == 4 and Axis.all.all(axis => it.has(axis)), "must name each of the four axes once"
+
+// A file as the staff describe it. Its coordinates are in the order that it stores them.
+pub data Array { cell: Cell, order: Order, axes: PerAxis<List<Coordinate>> }
+
+// Only `place` makes one, so a file that has a Layout has been checked against a grid.
+pub type Layout {
+  pub readonly cell: Cell,
+  pub readonly order: Order,
+  pub readonly extents: PerAxis<Extent>,
+}
+
+pub type Incompatible = other_cell | off_grid(Axis)
+
+pub fn place(grid: Grid, array: Array) -> Layout {
+  claim if succeeds { array.cell == grid.cell and result.cell == grid.cell }
+  claim if succeeds { result.order == array.order and result.is_shaped_for(grid) }
+  claim if succeeds {
+    every axis: Axis {
+      lies_at(axis, grid.axes.along(axis), array.axes.along(axis), result.extents.along(axis))
+    }
+  }
+
+  if array.cell != grid.cell { fail Incompatible.other_cell }
+  extents = per_axis(axis => {
+    find_extent(axis, grid.axes.along(axis), array.axes.along(axis))
+      else fail Incompatible.off_grid(axis)
+  })
+
+  Layout { cell: array.cell, order: array.order, extents }
+}
+
+// Each of a file's coordinates is the same place as the grid point that the extent takes it for.
+spec fn lies_at(axis: Axis, points: [Coordinate], stored: [Coordinate], extent: Extent) -> Bool {
+  extent.arc.ring == points.size
+    and extent.arc.count == stored.size
+    and every position in 0..stored.size {
+      is_same_place(axis, stored[position], points[extent.index(position)])
+    }
+}
+
+spec fn is_same_place(axis: Axis, a: Int, b: Int) -> Bool {
+  if axis == :longitude { (a - b).floor_mod(full_turn) == 0 } else { a == b }
+}
+
+fn find_extent(axis: Axis, points: Points, stored: [Coordinate]) -> Extent? {
+  claim if result is some(extent) { lies_at(axis, points, stored, extent) }
+
+  if not (1 <= stored.size <= points.size) { return none }
+  try_direction(axis, points, stored, false) else try_direction(axis, points, stored, true)
+}
+
+fn try_direction(axis: Axis, points: Points, stored: [Coordinate], is_reversed: Bool) -> Extent? {
+  require 1 <= stored.size <= points.size
+  claim if result is some(extent) { lies_at(axis, points, stored, extent) }
+
+  start = renumber(axis, points, stored[if is_reversed { stored.size - 1 } else { 0 }])
+  first = points.partition_point(point => point < start)
+  if first == points.size { return none }
+  if axis != :longitude and first + stored.size > points.size { return none }
+
+  extent = Extent { arc: Arc { first, count: stored.size, ring: points.size }, is_reversed }
+  for position, coordinate in stored {
+    if renumber(axis, points, coordinate) != points[extent.index(position)] { return none }
+  }
+
+  extent
+}
+
+// A file may number its longitudes from 0 where the grid has them from -180, or any other way.
+fn renumber(axis: Axis, points: Points, coordinate: Coordinate) -> Int {
+  if axis != :longitude { return coordinate }
+  points[0] + (coordinate - points[0]).floor_mod(full_turn)
+}
+
+// Whether its cells are the grid's, and its indexes count the grid's points.
+pub fn Layout.is_shaped_for(self, grid: Grid) -> Bool {
+  @cell == grid.cell
+    and Axis.all.all(axis => @extents.along(axis).arc.ring == grid.axes.along(axis).size)
+}
+
+// The number of bytes in the file.
+pub fn Layout.size(self) -> Int {
+  var bytes = @cell.size()
+  for axis in Axis.all { bytes *= @extents.along(axis).arc.count }
+  bytes
+}
+
+pub fn Layout.arcs(self) -> PerAxis<Arc> { per_axis(axis => @extents.along(axis).arc) }
+
+// Whether the file has any cell in a box of the same grid.
+pub fn Layout.meets(self, box: PerAxis<Arc>) -> Bool {
+  claim if not result {
+    every cell: PerAxis<Int> { not (has_cell(@arcs(), cell) and has_cell(box, cell)) }
+  }
+
+  @extents.time.arc.meets(box.time)
+    and @extents.depth.arc.meets(box.depth)
+    and @extents.latitude.arc.meets(box.latitude)
+    and @extents.longitude.arc.meets(box.longitude)
+}
+
+spec fn has_cell(box: PerAxis<Arc>, cell: PerAxis<Int>) -> Bool {
+  box.time.has(cell.time)
+    and box.depth.has(cell.depth)
+    and box.latitude.has(cell.latitude)
+    and box.longitude.has(cell.longitude)
+}
