@@ -27,7 +27,10 @@ pub spec fn Arc.has(self, index: Int) -> Bool {
 
 pub fn Arc.meets(self, other: Arc) -> Bool {
   require other.ring == @ring
-  claim if not result { every index in 0..@ring { not (@has(index) and other.has(index)) } }
+  claim if not result {
+    every index in 0..@ring { not (@has(index) and other.has(index)) }
+  }
+
   claim if result { @has(other.first) or other.has(@first) }
 
   @offset_of(other.first) < @count or other.offset_of(@first) < other.count

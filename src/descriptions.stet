@@ -1,10 +1,11 @@
-// Cells, axes and grids as they're written in JSON.
+// Grids and arrays as they're written in JSON.
 import codec
 import error
 import json { Json }
 import time
 import ./axes { Axis, Coordinate, PerAxis, per_axis }
 import ./grids { Cell, Fill, Format, Grid, PointCount, Points, max_points }
+import ./layouts { Array, Layout, Order }
 
 // `fill` is the bytes of a missing cell, in hex.
 pub data CellJson is Json { size: Int, format: Format, fill: Text }
@@ -27,6 +28,7 @@ pub data AxesJson is Json {
 }
 
 pub data GridJson is Json { cell: CellJson, axes: AxesJson }
+pub data ArrayJson is Json { cell: CellJson, order: Order, axes: AxesJson }
 
 pub fn invalid(field: Str, reason: error.Sentence) -> error.Error {
   error.with_field(error.bad_request(reason, code: "invalid"), field)
@@ -96,6 +98,10 @@ pub fn GridJson.to_grid(self) -> Grid {
   Grid { cell, axes: points }
 }
 
+pub fn ArrayJson.to_array(self) -> Array {
+  Array { cell: @cell.to_cell(), order: @order, axes: per_axis(axis => @axes.coordinates(axis)) }
+}
+
 pub fn of_cell(cell: Cell) -> CellJson {
   CellJson { size: cell.size(), format: cell.format, fill: codec.hex(cell.fill) }
 }
@@ -119,4 +125,14 @@ fn timestamp(micros: Coordinate) -> time.Timestamp {
 
 pub fn of_grid(grid: Grid) -> GridJson {
   GridJson { cell: of_cell(grid.cell), axes: of_axes(axis => grid.axes.along(axis)) }
+}
+
+// Describes a file, with its longitudes numbered as the grid's are.
+pub fn of_layout(grid: Grid, layout: Layout) -> ArrayJson {
+  stored = of_axes(axis => {
+    extent = layout.extents.along(axis)
+    List.filled_by(extent.arc.count, position => grid.axes.along(axis)[extent.index(position)])
+  })
+
+  ArrayJson { cell: of_cell(layout.cell), order: layout.order, axes: stored }
 }

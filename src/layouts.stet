@@ -1,4 +1,5 @@
 // Where a file lies in its dataset's grid, and whether it belongs there at all.
+import server/store
 import ./arcs { Arc, Extent }
 import ./axes { Axis, Coordinate, PerAxis, full_turn, per_axis }
 import ./grids { Cell, Grid, Points }
@@ -16,6 +17,8 @@ pub type Layout {
   pub readonly order: Order,
   pub readonly extents: PerAxis<Extent>,
 }
+
+pub Layout is store.Row
 
 pub type Incompatible = other_cell | off_grid(Axis)
 

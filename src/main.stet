@@ -7,12 +7,14 @@ import server/config
 import server/http
 import server/saved_state
 import ./datasets
+import ./files
 import ./state { database }
 
 const staff_role = 1
 
 fn add_routes(edit router: http.Router<Text>) {
   datasets.add_routes(edit router)
+  files.add_routes(edit router)
   router.health("/healthz", () => true)
 }
 
@@ -23,7 +25,7 @@ fn main() {
   host = settings.host("HOST") else "127.0.0.1"
   port = settings.port("PORT") else 8080
   staff = config.tokens_from_env("STAFF_TOKENS")
-  http_config = http.Config { max_body: 65_536, staff_role, logged_params: ["dataset"] }
+  http_config = http.Config { max_body: 65_536, staff_role, logged_params: ["dataset", "file"] }
 
   // Check the settings first, since opening the data may upgrade it, and that can't be undone.
   http_config.validate(host)

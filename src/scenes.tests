@@ -19,6 +19,7 @@ pub fn is_refused(reply: Reply, status: Int, code: Str) -> Bool {
 // The parts of a description, in JSON. The defaults make a coarse grid of the whole globe.
 pub data Sketch {
   cell: Text = `{"size":2,"format":"letters","fill":"2e2e"}`,
+  order: Text = `["time","depth","latitude","longitude"]`,
   time: Text = `{"start":"2026-01-01T12:00:00Z","step":86400,"count":3}`,
   depth: Text = `{"values":[0.5,10,200]}`,
   latitude: Text = `{"start":-30,"step":30,"count":3}`,
@@ -30,4 +31,18 @@ pub fn Sketch.grid(self) -> Text {
   `{"cell":` + @cell + `,"axes":{` + axes + @longitude + "}}"
 }
 
+pub fn Sketch.array(self) -> Text { `{"order":` + @order + "," + @grid()[1..] }
+
 pub fn declare(sketch: Sketch) -> Reply { staff().put("/datasets/sea", sketch.grid()) }
+
+// Runs a scene in which the dataset "sea" has the default grid, and no files.
+pub fn with_sea(scene: fn()) {
+  with_server(() => {
+    expect declare(Sketch {}).status() == 201
+    scene()
+  })
+}
+
+pub fn add_file(name: Str, sketch: Sketch) -> Reply {
+  staff().put("/datasets/sea/files/{name}", sketch.array())
+}

@@ -3,6 +3,7 @@ import error
 import server/saved_state { Tx }
 import server/store
 import ./grids { Grid }
+import ./layouts { Layout }
 
 const name_characters =
   ascii_set_where(c => c is 'a'..='z' | 'A'..='Z' | '0'..='9' | '-' | '_' | '.')
@@ -11,9 +12,14 @@ const name_characters =
 pub type Name = Text
   where 1 <= it.size <= 200 and it[0] != '.' and it.bytes.all(c => name_characters.has(c))
 
+// `id` tells a file from a later one with the same name.
+pub data File { id: Text, layout: Layout }
+
 pub type State {
   // A grid may take megabytes, so requests share it.
   pub datasets: store.Table<Text, Frozen<Grid>> = store.Table(),
+  // By dataset and name. Each slice walks its dataset's rows, which Frozen keeps unpacked.
+  pub files: store.Table<(Text, Text), Frozen<File>> = store.Table(),
 }
 
 pub State is store.Tables
@@ -24,11 +30,39 @@ pub fn State.grid(self, dataset: Str) -> Frozen<Grid> {
   @datasets.get(dataset) else fail error.not_found("there's no such dataset")
 }
 
+pub fn State.file(self, dataset: Str, name: Str) -> Frozen<File> {
+  @files.get((dataset, name)) else fail error.not_found("there's no such file")
+}
+
+// Whether a file other than `name` has any of a layout's cells.
+pub fn State.overlaps_another(self, dataset: Str, name: Str, layout: Layout) -> Bool {
+  box = layout.arcs()
+  for row in @files.all().under(dataset) {
+    if row.value().layout.meets(box) and row.key().1 != name { return true }
+  }
+
+  false
+}
+
 pub State is saved_state.Stored {
   fn rules(before: State, after: State, edit tx: Tx) {
-    State { datasets } = after  // A new table won't compile until it's listed here.
+    State { datasets, files } = after  // A new table won't compile until it's listed here.
 
     is_fixed = datasets.all_changes(before.datasets, (_, was, now) => was is none or now is none)
     tx.guard_rule("a dataset's grid never changes", is_fixed)
+
+    no_strays = datasets.all_changes(before.datasets, (name, _, now) => {
+      now is not none or files.count_under(name) == 0
+    })
+
+    tx.guard_rule("a dataset outlasts its files", no_strays)
+
+    all_fit = files.all_changes(before.files, ((dataset, name), _, now) => {
+      file = now else return true
+      grid = datasets.get(dataset) else return false
+      file.layout.is_shaped_for(grid) and not after.overlaps_another(dataset, name, file.layout)
+    })
+
+    tx.guard_rule("a file fits its dataset's grid, and shares no cell with another", all_fit)
   }
 }

@@ -1,0 +1,40 @@
+// These break each rule in `State.rules` on purpose. The routes never do, so nothing else would
+// notice if a rule were weakened.
+import ./axes { PerAxis }
+import ./grids { Cell }
+import ./layouts { Array }
+
+fn grid(format: Str) -> Grid {
+  Grid {
+    cell: Cell { format, fill: [0] },
+    axes: PerAxis { time: [0, 1], depth: [0], latitude: [0], longitude: [0] },
+  }
+}
+
+fn file_at(time: u8, format: Str) -> Frozen<File> {
+  array = Array {
+    cell: grid(format).cell,
+    order: [:time, :depth, :latitude, :longitude],
+    axes: PerAxis { time: [time], depth: [0], latitude: [0], longitude: [0] },
+  }
+
+  Frozen.of(File { id: "id", layout: layouts.place(grid(format), array) })
+}
+
+// Whether the rules allow an edit of a dataset that has one of its two cells in a file.
+fn is_allowed(make_edit: fn(edit State)) -> Bool {
+  var before = State {}
+  before.datasets.insert("sea", Frozen.of(grid("celsius")))
+  before.files.insert(("sea", "first"), file_at(0, "celsius"))
+  var after = copy before, tx = saved_state.fake_tx("ann", Moment.epoch())
+  make_edit(edit after)
+  saved_state.run_rules(before, after, edit tx)
+  tx.broken_rule is none
+}
+
+expect is_allowed(state => state.files.put(("sea", "second"), file_at(1, "celsius")))
+expect not is_allowed(state => state.files.put(("sea", "second"), file_at(0, "celsius")))
+expect not is_allowed(state => state.files.put(("sea", "second"), file_at(1, "kelvin")))
+expect not is_allowed(state => state.files.put(("lake", "second"), file_at(1, "celsius")))
+expect not is_allowed(state => state.datasets.put("sea", Frozen.of(grid("kelvin"))))
+expect not is_allowed(state => state.datasets.remove("sea"))
