@@ -65,16 +65,20 @@ fn incompatible(field: Str, reason: error.Sentence) -> error.Error {
   error.with_field(error.conflict(reason, code: "incompatible_grid"), field)
 }
 
-data FileSummary is Json { name: Text, size: Int }
+// A file has no `sha256` until its bytes have been uploaded.
+pub data FileSummary is Json { name: Text, size: Int, sha256: Text? }
+
+pub fn summary(name: Str, file: File) -> FileSummary {
+  FileSummary { name, size: file.layout.size(), sha256: file.content?.sha256 }
+}
+
 data FilesPage is Json { files: List<FileSummary>, next: Text? }
 
 fn list(_: Anyone, request: Request, dataset: Name, wanted: PageWanted) -> FilesPage {
   database.read(request, state => {
     _ = state.grid(dataset)  // An unknown dataset gets 404, and not an empty list.
-    page = state.files.all().under(dataset).page(wanted.from, wanted.limit, ((_, name), file) => {
-      FileSummary { name, size: file.layout.size() }
-    })
-
+    rows = state.files.all().under(dataset)
+    page = rows.page(wanted.from, wanted.limit, ((_, name), file) => summary(name, file))
     FilesPage { files: page.items, next: page.next }
   })
 }

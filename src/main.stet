@@ -9,12 +9,15 @@ import server/saved_state
 import ./datasets
 import ./files
 import ./state { database }
+import ./uploads
+import ./vault
 
 const staff_role = 1
 
 fn add_routes(edit router: http.Router<Text>) {
   datasets.add_routes(edit router)
   files.add_routes(edit router)
+  uploads.add_routes(edit router)
   router.health("/healthz", () => true)
 }
 
@@ -30,6 +33,7 @@ fn main() {
   // Check the settings first, since opening the data may upgrade it, and that can't be undone.
   http_config.validate(host)
   with saved_state.Store = database.open() {
+    vault.prepare()
     cores.each(config.core_count(port), _ => {
       http.serve(
         host,

@@ -46,3 +46,7 @@ pub fn with_sea(scene: fn()) {
 pub fn add_file(name: Str, sketch: Sketch) -> Reply {
   staff().put("/datasets/sea/files/{name}", sketch.array())
 }
+
+pub fn put_bytes(name: Str, bytes: [u8]) -> Reply {
+  staff().call_with_bytes("PUT", "/datasets/sea/files/{name}/data", bytes)
+}

@@ -12,8 +12,11 @@ const name_characters =
 pub type Name = Text
   where 1 <= it.size <= 200 and it[0] != '.' and it.bytes.all(c => name_characters.has(c))
 
-// `id` tells a file from a later one with the same name.
-pub data File { id: Text, layout: Layout }
+// A file's bytes, which are in the vault under `key`.
+pub data Content { key: Text, sha256: Text }
+
+// `id` tells a file from a later one with the same name. It has no content until it's uploaded.
+pub data File { id: Text, layout: Layout, content: Content? = none }
 
 pub type State {
   // A grid may take megabytes, so requests share it.
@@ -42,6 +45,10 @@ pub fn State.overlaps_another(self, dataset: Str, name: Str, layout: Layout) -> 
   }
 
   false
+}
+
+pub fn State.keys_in_use(self) -> Set<Text> {
+  Set.of(@files.all().values().filter_map(file => file.content?.key))
 }
 
 pub State is saved_state.Stored {

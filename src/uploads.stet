@@ -1,0 +1,48 @@
+// The route that takes a described file's bytes.
+import error
+import system
+import server/http { Request, Staff }
+import server/verbs { Verbs }
+import ./files
+import ./state { Content, File, Name, State, database }
+import ./vault
+
+pub fn add_routes(edit router: http.Router<Text>) {
+  // The file's description is what limits the body.
+  router.with(http.Options { max_body: system.no_limit, stream_body: true }, group => {
+    group.write_stream("PUT /datasets/:dataset/files/:file/data", upload)
+  })
+}
+
+fn upload(caller: Staff<Text>, edit out: http.Stream, request: Request, dataset: Name, file: Name) {
+  described = database.state().file(dataset, file)
+  saved = vault.save(described.layout.size(), () => out.next_chunk(request))
+  (stored, replaced) = database.change(caller, (state, _) => {
+    attach(edit state, dataset, file, described.id, saved)
+  }) catch e {
+    // If the outcome is unknown, a row may refer to the bytes, so the next start has to decide.
+    if e.had_no_effect() { vault.discard(saved.key) }
+    fail e
+  }
+
+  if replaced is some(content) { vault.discard(content.key) }
+  out.send(http.json_of(200, files.summary(file, stored)))
+}
+
+// Returns the file as it now is, and what it held before.
+fn attach(
+  edit state: State,
+  dataset: Str,
+  name: Str,
+  id: Str,
+  saved: vault.Saved,
+) -> (File, Content?) {
+  file = state.file(dataset, name)
+  if file.id != id {
+    fail error.conflict("the file was described anew during the upload", code: "file_differs")
+  }
+
+  stored = File { ..file.value, content: Content { key: saved.key, sha256: saved.sha256 } }
+  state.files.put((dataset, name), Frozen.of(stored))
+  (stored, file.content)
+}

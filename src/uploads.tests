@@ -1,0 +1,94 @@
+import codec
+import sha256
+import tasks
+import server/scenarios { anonymous, count_files_containing, kill, power_loss, start, wait }
+import ./scenes { Sketch, add_file, is_refused, put_bytes, staff, with_sea }
+
+with scenarios
+
+// Each is the size of a file that covers the whole grid.
+const first = "first!".repeat(36)
+const second = "second".repeat(36)
+
+fn with_described_file(scene: fn()) {
+  with_sea(() => {
+    _ = add_file("all", Sketch {})
+    scene()
+  })
+}
+
+fn is_listed_with(bytes: Str) -> Bool {
+  anonymous().get("/datasets/sea/files").contains(codec.hex(sha256.sha256(bytes)))
+}
+
+test "an upload survives a power failure, and a second one takes its place" {
+  with_described_file(() => {
+    expect put_bytes("all", first).text_at("sha256") == codec.hex(sha256.sha256(first))
+    power_loss()
+    start([])
+    expect is_listed_with(first) and count_files_containing(first) == 1
+
+    expect put_bytes("all", second).status() == 200
+    expect is_listed_with(second) and count_files_containing(first) == 0
+  })
+}
+
+test "an upload of the wrong size leaves nothing behind" {
+  with_described_file(() => {
+    for bytes in ["", first[1..], "{first}!"] {
+      expect is_refused(put_bytes("all", bytes), 400, "wrong_size")
+    }
+
+    expect not anonymous().get("/datasets/sea/files").contains("sha256")
+    expect count_files_containing("first!") == 0
+  })
+}
+
+test "an upload needs staff and a description" {
+  with_described_file(() => {
+    expect anonymous().call_with_bytes("PUT", "/datasets/sea/files/all/data", first).status() == 401
+    expect put_bytes("other", first).status() == 404
+  })
+}
+
+test "an upload that's cut short by a crash is forgotten" {
+  with_described_file(() => {
+    slow = staff().with_slow_body(10s)
+    _ = tasks.all(
+      () => slow.call_with_bytes("PUT", "/datasets/sea/files/all/data", first),
+      () => {
+        wait(5s)
+        kill()
+      },
+    )
+
+    start([])
+    expect not is_listed_with(first) and count_files_containing("first!") == 0
+  })
+}
+
+test "of two uploads at once, one is kept whole" {
+  bodies = [first, second]
+  with_described_file(() => {
+    replies = simulate(only: [], () => tasks.map_index(2, i => put_bytes("all", bodies[i])))
+    expect replies.all(reply => reply.status() == 200)
+    expect bodies.count(is_listed_with) == 1
+    for body in bodies {
+      expect (count_files_containing(body) == 1) == is_listed_with(body)
+    }
+  })
+}
+
+test "whatever fails, a file has its old bytes or its new ones, and the others are removed" {
+  with_described_file(() => {
+    _ = put_bytes("all", first)
+    reply = simulate(() => put_bytes("all", second))
+    power_loss()
+    start([])
+    if reply.end is :status(200) { expect is_listed_with(second) }
+
+    (kept, gone) = if is_listed_with(second) { (second, first) } else { (first, second) }
+    expect is_listed_with(kept)
+    expect count_files_containing(kept) == 1 and count_files_containing(gone) == 0
+  })
+}

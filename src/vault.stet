@@ -1,0 +1,52 @@
+// The folder that holds the uploaded arrays. Each upload gets a random key as its name, and is
+// never changed, so whoever opens a key gets the bytes that they planned for, or nothing.
+import codec
+import error
+import io
+import logging
+import sha256
+import ./state { database }
+
+pub data Saved { key: Text, sha256: Text }
+
+fn folder() -> Path { "{database.upload_folder().path}/arrays" }
+
+fn path(key: Str) -> Path { "{folder()}/{key}" }
+
+// Makes the folder, and removes what a crash left there that no row refers to. An upload has no row
+// until it's complete, so this has to run before any request does.
+pub fn prepare() {
+  io.make_folders(folder())
+  in_use = database.state().keys_in_use()
+  for name in io.list_names(folder()) {
+    if not in_use.has(name) { io.remove(path(name)) }
+  }
+}
+
+// Saves the chunks that `source` returns. They're durable when this returns, and if they don't add
+// up to `size` bytes, nothing is saved.
+pub fn save(size: Int, source: fn() -> List<u8>? fails error.Error) -> Saved {
+  key = codec.hex(Random.bytes(16))
+  var hash = sha256.Sha256.new(), received = 0
+  io.save_with(path(key), add => {
+    while source() is some(chunk) {
+      received += chunk.size
+      if received > size { break }
+      hash.add(chunk)
+      add(chunk)
+    }
+
+    if received != size {
+      fail error.bad_request("the description calls for {size} bytes", code: "wrong_size")
+    }
+  })
+
+  Saved { key, sha256: codec.hex(hash.digest()) }
+}
+
+// Removes an array that no row refers to. If that fails, the next start tries again.
+pub fn discard(key: Str) {
+  as_cleanup(() => io.remove(path(key))) catch e {
+    logging.warn("couldn't remove an unused array", [("reason", "{e.reason}")])
+  }
+}
