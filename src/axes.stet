@@ -33,6 +33,11 @@ pub const meter = 1_000_000
 pub const degree = 3_600_000_000
 pub const full_turn = 360 * degree
 
+// Numbers a longitude's meridian so that it's at `west` or less than a turn east of it.
+pub fn east_of(west: Coordinate, longitude: Coordinate) -> Int {
+  west + (longitude - west).floor_mod(full_turn)
+}
+
 // Whether a coordinate makes sense on this axis. Maps number their longitudes in many ways, such as
 // from -280 to 80 or from 74 to 434.
 pub fn Axis.allows(self, coordinate: Int) -> Bool {

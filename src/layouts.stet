@@ -79,8 +79,7 @@ fn try_direction(axis: Axis, points: Points, stored: [Coordinate], is_reversed: 
 
 // A file may number its longitudes from 0 where the grid has them from -180, or any other way.
 fn renumber(axis: Axis, points: Points, coordinate: Coordinate) -> Int {
-  if axis != :longitude { return coordinate }
-  points[0] + (coordinate - points[0]).floor_mod(full_turn)
+  if axis == :longitude { axes.east_of(points[0], coordinate) } else { coordinate }
 }
 
 // Whether its cells are the grid's, and its indexes count the grid's points.

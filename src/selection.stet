@@ -1,0 +1,85 @@
+// Which of a grid's points lie in the ranges that a caller names.
+import ./arcs { Arc }
+import ./axes { Axis, Coordinate, PerAxis, full_turn }
+import ./grids { Grid, Points }
+
+// Both ends are included. A range of longitude runs east from `from`, across the seam if need be.
+pub data Range { from: Coordinate, to: Coordinate }
+
+pub type NoPoints { pub axis: Axis }
+
+pub fn whole_axis(points: Points) -> Range {
+  Range { from: points[0], to: points[points.size - 1] }
+}
+
+pub fn select(grid: Grid, ranges: PerAxis<Range>) -> PerAxis<Arc> {
+  claim if succeeds {
+    every axis: Axis {
+      is_exact(axis, grid.axes.along(axis), ranges.along(axis), result.along(axis))
+    }
+  }
+
+  claim if fails {
+    any axis: Axis { is_empty(axis, grid.axes.along(axis), ranges.along(axis)) }
+  }
+
+  PerAxis {
+    time: between(:time, grid.axes.time, ranges.time),
+    depth: between(:depth, grid.axes.depth, ranges.depth),
+    latitude: between(:latitude, grid.axes.latitude, ranges.latitude),
+    longitude: eastward(grid.axes.longitude, ranges.longitude),
+  }
+}
+
+spec fn includes(axis: Axis, range: Range, point: Int) -> Bool {
+  if axis != :longitude { return range.from <= point <= range.to }
+  range.to - range.from >= full_turn
+    or (point - range.from).floor_mod(full_turn) <= (range.to - range.from).floor_mod(full_turn)
+}
+
+spec fn is_exact(axis: Axis, points: [Coordinate], range: Range, arc: Arc) -> Bool {
+  arc.ring == points.size
+    and every i in 0..points.size { arc.has(i) == includes(axis, range, points[i]) }
+}
+
+spec fn is_empty(axis: Axis, points: [Coordinate], range: Range) -> Bool {
+  every i in 0..points.size { not includes(axis, range, points[i]) }
+}
+
+fn between(axis: Axis, points: Points, range: Range) -> Arc {
+  require axis != :longitude
+  claim if succeeds { is_exact(axis, points, range, result) }
+  claim if fails { is_empty(axis, points, range) }
+
+  first = points.partition_point(point => point < range.from)
+  end = points.partition_point(point => point <= range.to)
+  if first >= end { fail NoPoints { axis } }
+  Arc { first, count: end - first, ring: points.size }
+}
+
+fn eastward(points: Points, range: Range) -> Arc {
+  require grids.is_under_a_turn(points)
+  claim if succeeds { is_exact(:longitude, points, range, result) }
+  claim if fails { is_empty(:longitude, points, range) }
+
+  // A whole turn or more has each meridian once.
+  span = range.to - range.from
+  width = if span >= full_turn { full_turn - 1 } else { span.floor_mod(full_turn) }
+  west = axes.east_of(points[0], range.from)
+  east = west + width
+
+  first = points.partition_point(point => point < west)
+  before_seam = points.partition_point(point => point <= east) - first
+  after_seam = points.partition_point(point => point <= east - full_turn)
+  if before_seam + after_seam == 0 { fail NoPoints { axis: :longitude } }
+  Arc { first: first % points.size, count: before_seam + after_seam, ring: points.size }
+}
+
+// The coordinates of the selected points. Longitudes are numbered from the range's western end, so
+// they go on rising across the seam.
+pub fn coordinates(axis: Axis, points: Points, range: Range, arc: Arc) -> List<Coordinate> {
+  List.filled_by(arc.count, offset => {
+    point = points[arc.index(offset)]
+    if axis == :longitude { axes.east_of(range.from, point) } else { point }
+  })
+}
