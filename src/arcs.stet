@@ -1,5 +1,6 @@
 // Stretches of one axis, by the indexes of its points. Every axis is treated as a ring, so crossing
 // the seam is no special case, though only a stretch of longitude ever does it.
+import ./axes { PerAxis }
 import ./grids { PointCount }
 
 // `count` neighboring points from index `first` on, where index 0 comes after `ring - 1`.
@@ -34,6 +35,11 @@ pub fn Arc.meets(self, other: Arc) -> Bool {
   claim if result { @has(other.first) or other.has(@first) }
 
   @offset_of(other.first) < @count or other.offset_of(@first) < other.count
+}
+
+// The number of cells in a box, which is an arc on each axis.
+pub fn cells_in(box: PerAxis<Arc>) -> Int {
+  box.time.count * box.depth.count * box.latitude.count * box.longitude.count
 }
 
 // The points that a file has along one axis. It may store them from last to first, as is usual for

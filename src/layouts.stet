@@ -89,11 +89,7 @@ pub fn Layout.is_shaped_for(self, grid: Grid) -> Bool {
 }
 
 // The number of bytes in the file.
-pub fn Layout.size(self) -> Int {
-  var bytes = @cell.size()
-  for axis in Axis.all { bytes *= @extents.along(axis).arc.count }
-  bytes
-}
+pub fn Layout.size(self) -> Int { arcs.cells_in(@arcs()) * @cell.size() }
 
 pub fn Layout.arcs(self) -> PerAxis<Arc> { per_axis(axis => @extents.along(axis).arc) }
 

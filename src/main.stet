@@ -7,6 +7,7 @@ import server/config
 import server/http
 import server/saved_state
 import ./datasets
+import ./downloads
 import ./files
 import ./state { database }
 import ./uploads
@@ -18,6 +19,7 @@ fn add_routes(edit router: http.Router<Text>) {
   datasets.add_routes(edit router)
   files.add_routes(edit router)
   uploads.add_routes(edit router)
+  downloads.add_routes(edit router)
   router.health("/healthz", () => true)
 }
 

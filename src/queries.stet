@@ -1,0 +1,73 @@
+// The query string that names a slice, as in ?longitude=170..-170&depth=0&time=2026-01-01.
+import time
+import server/http
+import ./axes { Axis, Coordinate, PerAxis, per_axis }
+import ./descriptions { invalid }
+import ./grids { Grid }
+import ./layouts { Order }
+import ./selection { Range }
+
+// An axis that's left out is taken whole. `order` is the storage order of the slice.
+pub data Query is http.Query {
+  time: Text?,
+  depth: Text?,
+  latitude: Text?,
+  longitude: Text?,
+  order: Text?,
+}
+
+fn Query.along(self, axis: Axis) -> Text? {
+  PerAxis { time: @time, depth: @depth, latitude: @latitude, longitude: @longitude }.along(axis)
+}
+
+pub fn Query.ranges(self, grid: Grid) -> PerAxis<Range> {
+  per_axis(axis => match @along(axis) {
+    some(text) => parse_range(axis, text)
+    none => selection.whole_axis(grid.axes.along(axis))
+  })
+}
+
+pub fn Query.storage_order(self) -> Order {
+  names = @order else return [:time, :depth, :latitude, :longitude]
+  parse_order(names) else fail invalid("order", "must name each of the four axes once")
+}
+
+fn parse_order(names: Str) -> Order? {
+  var order = List<Axis>()
+  for name in names.split(',') { order.push(try Axis.from_name(name)) }
+  Order.of(order)
+}
+
+// Reads FROM..TO, or one value that stands for both.
+fn parse_range(axis: Axis, text: Str) -> Range {
+  (from, to) = text.cut_text("..")
+  range = Range { from: parse_value(axis, from).from, to: parse_value(axis, to else from).to }
+  if axis != :longitude and range.from > range.to {
+    fail invalid(axis.name, "must have its lower end first")
+  }
+
+  range
+}
+
+// Returns all that a value stands for, which is one coordinate unless it's a date.
+fn parse_value(axis: Axis, text: Str) -> Range {
+  if axis == :time { return parse_time(text) }
+  number = text.to_float() else fail invalid(axis.name, "must be a number, or two with .. between")
+  if axis.to_units(number) is some(at) and axis.allows(at) { return Range { from: at, to: at } }
+  fail invalid(axis.name, "is out of range")
+}
+
+fn parse_time(text: Str) -> Range {
+  if time.Date.parse(text) is some(date) {
+    start = date.start_of_day()
+    return Range { from: start.micros(), to: (start + 24h).micros() - 1 }
+  }
+
+  moment = time.parse(text)
+    else fail invalid("time", "must be a date or an RFC 3339 time, or two with .. between")
+  Range { from: moment.micros(), to: moment.micros() }
+}
+
+expect parse_range(:depth, "-.5..1e1") == Range { from: -500_000, to: 10_000_000 }
+expect parse_range(:time, "1970-01-01") == Range { from: 0, to: 86_400 * axes.second - 1 }
+expect parse_range(:time, "1970-01-01T01:00:00+01:00") == Range { from: 0, to: 0 }
