@@ -52,3 +52,51 @@ pub fn Extent.index(self, position: Int) -> Int {
 
   @arc.index(if @is_reversed { @arc.count - 1 - position } else { position })
 }
+
+// Which way a file's positions go along the axis.
+pub fn Extent.direction(self) -> Int { if @is_reversed { -1 } else { 1 } }
+
+// `count` neighboring points that a file shares with a window. The first is at `position` in the
+// file and at `offset` in the window, where the others follow in the extent's direction.
+pub data Span { position: Int, offset: Int, count: PointCount }
+
+// Returns the points that a file shares with a window, in the file's order. Two arcs of a ring may
+// meet at both ends, so there can be two spans.
+pub fn Extent.spans_in(self, window: Arc) -> List<Span> {
+  require window.ring == @arc.ring
+  // A span pairs up the same points, and no shared point is left out or taken twice.
+  claim every span in result { every i in 0..span.count { @pairs_up(window, span, i) } }
+  claim every position in 0..@arc.count {
+    if window.has(@index(position)) {
+      any span in result { span.position <= position < span.position + span.count }
+    }
+  }
+  claim every i in 1..result.size { result[i - 1].position + result[i - 1].count <= result[i].position }
+
+  // Counted from the window's start, the extent begins at `start`, and at `start - ring` too.
+  start = window.offset_of(@arc.first)
+  early = @span_from(start, window)
+  late = @span_from(start - window.ring, window)
+  var spans = List<Span>()
+  if (if @is_reversed { late } else { early }) is some(span) { spans.push(span) }
+  if (if @is_reversed { early } else { late }) is some(span) { spans.push(span) }
+  spans
+}
+
+spec fn Extent.pairs_up(self, window: Arc, span: Span, i: Int) -> Bool {
+  position = span.position + i
+  offset = if @is_reversed { span.offset - i } else { span.offset + i }
+  0 <= position < @arc.count and 0 <= offset < window.count
+    and @index(position) == window.index(offset)
+}
+
+// What the window has of the extent, if that's laid out in a straight line from offset `start`.
+fn Extent.span_from(self, start: Int, window: Arc) -> Span? {
+  (low, high) = (max(start, 0), min(start + @arc.count, window.count))
+  if low >= high { return none }
+  if @is_reversed {
+    Span { position: start + @arc.count - high, offset: high - 1, count: high - low }
+  } else {
+    Span { position: low - start, offset: low, count: high - low }
+  }
+}
