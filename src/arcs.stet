@@ -15,6 +15,12 @@ pub fn Arc.index(self, offset: Int) -> Int {
   if @first + offset < @ring { @first + offset } else { @first + offset - @ring }
 }
 
+pub fn Arc.part(self, offset: Int, count: PointCount) -> Arc {
+  require 0 <= offset and offset + count <= @count
+
+  Arc { first: @index(offset), count, ring: @ring }
+}
+
 // How far round the ring an index is from the arc's start.
 fn Arc.offset_of(self, index: Int) -> Int {
   require 0 <= index < @ring

@@ -1,0 +1,100 @@
+// Makes a slice's bytes from its files. It works on one block at a time, so its memory doesn't grow
+// with the slice, and a download can begin anywhere.
+import ./arcs { Arc }
+import ./axes { PerAxis }
+import ./layouts { Order }
+import ./reads { Merging, Run }
+import ./slices { Slice, Source }
+
+pub data Tuning {
+  // Planning a block takes memory for each cell, so blocks are limited both ways.
+  max_block_cells: Int = 1 << 17,
+  max_block_bytes: Int = 1 << 20,
+  // Disks are read a page at a time, so a gap of up to a page saves nothing by being skipped.
+  merging: Merging = Merging { max_gap: 4096, max_size: 1 << 20 },
+}
+
+// Passes `add` the slice's bytes from `first` up to but not including `end`. `read_at` has to fill
+// its buffer from that offset of a source.
+pub fn send<E>(
+  slice: Slice,
+  first: Int,
+  end: Int,
+  tuning: Tuning,
+  read_at: fn(Source, Int, edit [u8]) fails E,
+  add: fn([u8]) fails E,
+) fails E {
+  require 0 <= first <= end <= slice.size()
+
+  cell_size = slice.grid.cell.size()
+  max_cells = min(tuning.max_block_cells, tuning.max_block_bytes / cell_size)
+  end_cell = end.ceil_div(cell_size)
+  var cell = first / cell_size, buffer = List<u8>()
+  while cell < end_cell {
+    block = block_at(slice.box, slice.order, cell, min(max_cells, end_cell - cell))
+    var bytes = slice.grid.cell.fill.repeat(arcs.cells_in(block))
+    for source in slice.sources {
+      if not source.layout.meets(block) { continue }
+      runs = reads.runs(source.layout, block, slice.order)
+      fetch(runs, tuning.merging, cell_size, edit buffer, edit bytes, (at, into) => {
+        read_at(source, at, edit into)
+      })
+    }
+
+    // A range may begin or end inside a cell.
+    start = cell * cell_size
+    add(bytes[max(first - start, 0)..min(end - start, bytes.size)])
+    cell += arcs.cells_in(block)
+  }
+}
+
+// Returns the largest box of up to `max_cells` whose cells are those of `box` from number `cell`
+// on.
+fn block_at(box: PerAxis<Arc>, order: Order, cell: Int, max_cells: Int) -> PerAxis<Arc> {
+  var block = box, stride = arcs.cells_in(box), rest = cell
+  for axis in order {
+    arc = box.along(axis)
+    stride /= arc.count
+    offset = rest / stride
+    rest %= stride
+    if rest == 0 and stride <= max_cells {
+      block.along(axis) = arc.part(offset, min(arc.count - offset, max_cells / stride))
+      return block
+    }
+
+    block.along(axis) = arc.part(offset, 1)
+  }
+
+  panic("a step along the last axis is one cell, which always fits")
+}
+
+// Reads one file's runs, and puts their cells in the block.
+fn fetch<E>(
+  runs: [Run],
+  merging: Merging,
+  cell_size: Int,
+  edit buffer: List<u8>,
+  edit block: [u8],
+  read_at: fn(Int, edit [u8]) fails E,
+) fails E {
+  var done = 0
+  while done < runs.size {
+    count = merging.count(runs[done..])
+    (start, end) = (runs[done].at, runs[done + count - 1].end())
+    buffer.grow_to(end - start, 0)
+    read_at(start, edit buffer[..end - start])
+    for run in runs[done..done + count] {
+      scatter(buffer[run.at - start..run.end() - start], run, cell_size, edit block)
+    }
+
+    done += count
+  }
+}
+
+fn scatter(cells: [u8], run: Run, cell_size: Int, edit block: [u8]) {
+  if run.step == cell_size { return block[run.to..run.to + cells.size].copy_from(cells) }
+  for i in 0..cells.size / cell_size {
+    to = run.to + i * run.step
+    block[to..to + cell_size].copy_from(cells[i * cell_size..(i + 1) * cell_size])
+  }
+}

@@ -1,0 +1,207 @@
+// Compares slices with a model that keeps each uploaded cell in a map, by its coordinates, and
+// knows nothing of arcs, strides or blocks. Its axes are numbered as in `Axis.all`, and its
+// coordinates are whole seconds, meters and degrees.
+import random { Rng }
+import time
+import ./axes { Axis, per_axis }
+import ./grids { Cell, Grid }
+import ./layouts { Array }
+import ./queries { Query }
+import ./state { Content, File, State }
+
+const longitude = 3
+const scales = [1_000_000, 1_000_000, 3_600_000_000, 3_600_000_000]
+
+type World {
+  points: List<List<Int>>,
+  cell: Cell,
+  state: State = State {},
+  files: Map<Text, List<u8>> = Map(),
+  stored: Map<List<Int>, (Text, Int)> = Map(),  // each place's file and offset
+}
+
+fn in_units(values: [List<Int>], axis: Axis) -> List<axes.Coordinate> {
+  values[Int(axis)].map(value => value * scales[Int(axis)])
+}
+
+// Every combination of the axes' values, as an array with that order stores them.
+fn places(values: [List<Int>], order: Order) -> List<List<Int>> {
+  var found: List<List<Int>> = [[0, 0, 0, 0]]
+  for axis in order {
+    found = found.flat_map(outer => values[Int(axis)].map(value => {
+      var place = copy outer
+      place[Int(axis)] = if axis == :longitude { value.floor_mod(360) } else { value }
+      place
+    }))
+  }
+
+  found
+}
+
+fn any_order(edit rng: Rng) -> Order {
+  var order = copy Axis.all[..]
+  rng.shuffle(edit order)
+  order
+}
+
+fn any_bytes(edit rng: Rng, size: Int) -> List<u8> { List.filled_by(size, _ => u8(rng.below(256))) }
+
+fn any_world(edit rng: Rng) -> World {
+  var points = List.filled_by(3, _ => List.filled_by(1 + rng.below(4), i => i * i - 2))
+  (west, step) = (rng.below(12) * 30 - 200, [60, 60, 25][rng.below(3)])
+  points.push(List.filled_by(6 - rng.below(2) * rng.below(6), i => west + i * step))
+
+  cell = Cell { format: "any", fill: any_bytes(edit rng, 1 + rng.below(4)) }
+  var world = World { points, cell }
+  grid = Grid { cell, axes: per_axis(axis => in_units(points, axis)) }
+  world.state.datasets.insert("sea", Frozen.of(grid))
+  for number in 0..rng.below(10) { world.add_any_file(edit rng, "file{number}") }
+  world
+}
+
+// Some neighboring points, in either direction. Longitudes may cross the seam and be renumbered.
+fn any_stretch(edit rng: Rng, points: [Int], is_ring: Bool) -> List<Int> {
+  count = 1 + rng.below(points.size)
+  first = rng.below(if is_ring { points.size } else { points.size - count + 1 })
+  shift = if is_ring { 360 * (rng.below(3) - 1) } else { 0 }
+  stretch = List.filled_by(count, i => points[(first + i) % points.size] + shift)
+  if rng.below(2) == 0 { stretch } else { stretch.reversed() }
+}
+
+fn World.add_any_file(edit self, edit rng: Rng, name: Str) {
+  values = List.filled_by(4, axis => any_stretch(edit rng, @points[axis], axis == longitude))
+  order = any_order(edit rng)
+  array = Array { cell: @cell, order, axes: per_axis(axis => in_units(values, axis)) }
+  layout = layouts.place(@state.grid("sea"), array)
+  held = places(values, order)
+  overlaps = held.any(place => @stored.has(place))
+  expect @state.overlaps_another("sea", name, layout) == overlaps
+  if overlaps { return }
+
+  @files[name] = any_bytes(edit rng, held.size * @cell.fill.size)
+  for i, place in held { @stored[place] = (name, i * @cell.fill.size) }
+  content = Content { key: name, sha256: "" }
+  @state.files.insert(("sea", name), Frozen.of(File { id: name, layout, content }))
+}
+
+// Returns a range as a query has it, and the points in it, of which there's at least one.
+fn any_range(edit rng: Rng, points: [Int], axis: Int) -> (Text?, List<Int>) {
+  if rng.below(4) == 0 { return (none, copy points) }
+  inside = points[rng.below(points.size)]
+  if axis == longitude {
+    (west, east) = (inside - rng.below(180), inside + rng.below(180))
+    met = List
+      .filled_by(east - west + 1, i => west + i)
+      .filter(at => points.any(point => (point - at) % 360 == 0))
+    return ("{west}..{east - 360 * rng.below(2)}", met)
+  }
+
+  (low, high) = (inside - rng.below(9), inside + rng.below(9))
+  text = if axis == 0 {
+    "{Moment.from_seconds(low)}..{Moment.from_seconds(high)}"
+  } else {
+    "{low}..{high}"
+  }
+
+  (text, points.filter(point => low <= point <= high))
+}
+
+// Returns a slice, and the coordinates that it should have along each axis.
+fn World.any_slice(self, edit rng: Rng) -> (Slice, List<List<Int>>) {
+  ranges = List.filled_by(4, axis => any_range(edit rng, @points[axis], axis))
+  query = Query {
+    time: ranges[0].0,
+    depth: ranges[1].0,
+    latitude: ranges[2].0,
+    longitude: ranges[3].0,
+    order: any_order(edit rng).map(axis => axis.name).join(","),
+  }
+
+  (slices.latest(@state, "sea", query), ranges.map(range => range.1))
+}
+
+fn World.bytes_at(self, place: [Int]) -> List<u8> {
+  (name, at) = @stored.get(place) else return @cell.fill
+  copy @files[name][at..at + @cell.fill.size]
+}
+
+// Returns the bytes that are sent, and the file, start and end of each read.
+fn World.download(
+  self,
+  slice: Slice,
+  first: Int,
+  end: Int,
+  tuning: Tuning,
+) -> (List<u8>, List<(Text, Int, Int)>) {
+  var sent = List<u8>(), fetched = List<(Text, Int, Int)>()
+  send(
+    slice,
+    first,
+    end,
+    tuning,
+    (source, at, into) => {
+      into.copy_from(@files[source.name][at..at + into.size])
+      fetched.push((source.name, at, at + into.size))
+    },
+    bytes => sent.extend(bytes),
+  )
+  (sent, fetched)
+}
+
+fn any_tuning(edit rng: Rng) -> Tuning {
+  Tuning {
+    max_block_cells: 1 + rng.below(100),
+    max_block_bytes: 4 + rng.below(400),
+    merging: Merging { max_gap: rng.below(12), max_size: rng.below(100) },
+  }
+}
+
+fn any_byte_range(edit rng: Rng, size: Int) -> (Int, Int) {
+  first = rng.below(size)
+  (first, first + 1 + rng.below(size - first))
+}
+
+test "a slice has the stored bytes or the fill for each of its coordinates" (seed: u64) {
+  var rng = random.new(seed)
+  world = any_world(edit rng)
+  for _ in 0..5 {
+    (slice, values) = world.any_slice(edit rng)
+    for axis in Axis.all { expect slice.coordinates(axis) == in_units(values, axis) }
+
+    whole = places(values, slice.order).flat_map(place => world.bytes_at(place))
+    expect world.download(slice, 0, slice.size(), any_tuning(edit rng)).0 == whole
+    (first, end) = any_byte_range(edit rng, whole.size)
+    expect world.download(slice, first, end, any_tuning(edit rng)).0 == whole[first..end]
+  }
+}
+
+test "only the cells of the range are read, and the short gaps between them" (seed: u64) {
+  var rng = random.new(seed)
+  world = any_world(edit rng)
+  (slice, values) = world.any_slice(edit rng)
+  (first, end) = any_byte_range(edit rng, slice.size())
+  size = world.cell.fill.size
+  var needed = Set<(Text, Int)>()
+  for place in places(values, slice.order)[first / size..end.ceil_div(size)] {
+    (name, at) = world.stored.get(place) else continue
+    for byte in at..at + size { needed.add((name, byte)) }
+  }
+
+  tuning = any_tuning(edit rng)
+  for (name, from, to) in world.download(slice, first, end, tuning).1 {
+    expect needed.has((name, from)) and needed.has((name, to - 1))
+    var gap = 0
+    for byte in from..to {
+      gap = if needed.has((name, byte)) { 0 } else { gap + 1 }
+      expect gap <= tuning.merging.max_gap
+    }
+  }
+}
+
+test "a small slice takes one read of each file" (seed: u64) {
+  var rng = random.new(seed)
+  world = any_world(edit rng)
+  (slice, _) = world.any_slice(edit rng)
+  fetched = world.download(slice, 0, slice.size(), Tuning {}).1
+  expect fetched.map(one => one.0) == slice.sources.map(source => source.name)
+}
