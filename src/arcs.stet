@@ -60,7 +60,9 @@ pub fn Extent.index(self, position: Int) -> Int {
 }
 
 // Which way a file's positions go along the axis.
-pub fn Extent.direction(self) -> Int { if @is_reversed { -1 } else { 1 } }
+pub fn Extent.direction(self) -> Int {
+  if @is_reversed { -1 } else { 1 }
+}
 
 // `count` neighboring points that a file shares with a window. The first is at `position` in the
 // file and at `offset` in the window, where the others follow in the extent's direction.
@@ -70,14 +72,21 @@ pub data Span { position: Int, offset: Int, count: PointCount }
 // meet at both ends, so there can be two spans.
 pub fn Extent.spans_in(self, window: Arc) -> List<Span> {
   require window.ring == @arc.ring
+
   // A span pairs up the same points, and no shared point is left out or taken twice.
-  claim every span in result { every i in 0..span.count { @pairs_up(window, span, i) } }
+  claim every span in result {
+    every i in 0..span.count { @pairs_up(window, span, i) }
+  }
+
   claim every position in 0..@arc.count {
     if window.has(@index(position)) {
       any span in result { span.position <= position < span.position + span.count }
     }
   }
-  claim every i in 1..result.size { result[i - 1].position + result[i - 1].count <= result[i].position }
+
+  claim every i in 1..result.size {
+    result[i - 1].position + result[i - 1].count <= result[i].position
+  }
 
   // Counted from the window's start, the extent begins at `start`, and at `start - ring` too.
   start = window.offset_of(@arc.first)
@@ -92,7 +101,8 @@ pub fn Extent.spans_in(self, window: Arc) -> List<Span> {
 spec fn Extent.pairs_up(self, window: Arc, span: Span, i: Int) -> Bool {
   position = span.position + i
   offset = if @is_reversed { span.offset - i } else { span.offset + i }
-  0 <= position < @arc.count and 0 <= offset < window.count
+  0 <= position < @arc.count
+    and 0 <= offset < window.count
     and @index(position) == window.index(offset)
 }
 

@@ -2,7 +2,6 @@
 // knows nothing of arcs, strides or blocks. Its axes are numbered as in `Axis.all`, and its
 // coordinates are whole seconds, meters and degrees.
 import random { Rng }
-import time
 import ./axes { Axis, per_axis }
 import ./grids { Cell, Grid }
 import ./layouts { Array }
@@ -80,7 +79,8 @@ fn World.add_any_file(edit self, edit rng: Rng, name: Str) {
 
   @files[name] = any_bytes(edit rng, held.size * @cell.fill.size)
   for i, place in held { @stored[place] = (name, i * @cell.fill.size) }
-  content = Content { key: name, sha256: "" }
+  @state.last_version += 1
+  content = Content { key: name, sha256: "", version: @state.last_version }
   @state.files.insert(("sea", name), Frozen.of(File { id: name, layout, content }))
 }
 

@@ -1,18 +1,30 @@
-// The routes that serve slices.
+// The routes that serve slices. A slice's description has a link to its bytes, and that link always
+// gives the same bytes, so even a client that sends no If-Range can resume safely.
+import error
+import io
 import json { Json }
+import tasks
 import server/http { Anyone, Request, Response }
 import server/verbs { Verbs }
+import ./assembly
 import ./axes { Axis }
 import ./descriptions { AxesJson, CellJson }
 import ./queries { Query }
-import ./slices
+import ./slices { Slice }
 import ./state { Name, database }
+import ./vault
 
 pub fn add_routes(edit router: http.Router<Text>) {
   router.read("GET /datasets/:dataset/slice", describe)
+
+  // A block of scattered cells may take many reads before anything is sent. They yield as they go.
+  router.with(http.Options { cpu: 10s }, group => {
+    group.stream("GET /datasets/:dataset/slice/:id", download)
+  })
 }
 
 data SliceJson is Json {
+  url: Text,
   size: Int,
   cell: CellJson,
   order: List<Axis>,
@@ -25,6 +37,7 @@ fn describe(_: Anyone, request: Request, dataset: Name, query: Query) -> Respons
   database.read(request, state => {
     slice = slices.latest(state, dataset, query)
     http.json_of(200, SliceJson {
+      url: "/datasets/{dataset}/slice/{slice.id()}?{query.encoded()}",
       size: slice.size(),
       cell: descriptions.of_cell(slice.grid.cell),
       order: slice.order,
@@ -33,4 +46,63 @@ fn describe(_: Anyone, request: Request, dataset: Name, query: Query) -> Respons
       files: slice.sources.map(source => source.name),
     })
   })
+}
+
+fn download(
+  _: Anyone,
+  edit out: http.Stream,
+  request: Request,
+  dataset: Name,
+  id: Str,
+  query: Query,
+) {
+  slice = look_up(request, dataset, query, id)
+  send(request, slice, id, edit out) catch io.Error(e) {
+    // An array is gone if its file was replaced or removed after the slice was worked out. If the
+    // response has begun, any failure cuts it short, which the client can see.
+    now = look_up(request, dataset, query, id)
+    if now.sources != slice.sources { fail error.unavailable("a file was uploaded again") }
+    fail e
+  }
+}
+
+fn look_up(request: Request, dataset: Str, query: Query, id: Str) -> Frozen<Slice> {
+  database.read(request, state => Frozen.of(slices.pinned(state, dataset, query, id)))
+}
+
+fn send(request: Request, slice: Slice, id: Str, edit out: http.Stream) {
+  size = slice.size()
+  current = http.Version { tag: id, size }
+  head = http.download("slice-{id}.raw", [])
+    .header("etag", current.etag())
+    .header("accept-ranges", "bytes")
+
+  wanted = request.check_preconditions(current)
+  match wanted {
+    :full => out.send_with(head, to => {
+      to.set_length(size)
+      write_range(slice, 0, size, edit to)
+    })
+    :partial(first, end) => out.send_with(head, to => {
+      to.set_range(first, end, size)
+      write_range(slice, first, end, edit to)
+    })
+    :not_modified | :precondition_failed | :unsatisfiable =>
+      out.send(wanted.empty_response(current))
+  }
+}
+
+fn write_range(slice: Slice, first: Int, end: Int, edit to: http.BodyWriter) {
+  var reader = vault.Reader.new()
+  assembly.send(
+    slice,
+    first,
+    end,
+    assembly.Tuning {},
+    (source, at, into) => {
+      if not tasks.yield_now() { fail error.stopped("the download was canceled") }
+      reader.read_at(source.content.key, at, edit into)
+    },
+    bytes => to.add(bytes),
+  )
 }

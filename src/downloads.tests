@@ -1,4 +1,5 @@
-import server/scenarios { Reply, anonymous }
+import tasks
+import server/scenarios { Reply, anonymous, power_loss, start }
 import ./scenes { Sketch, add_file, is_refused, put_bytes, with_sea }
 
 with scenarios
@@ -76,5 +77,113 @@ test "a query that can't be served is refused, with the field at fault" {
     }
 
     expect anonymous().get("/datasets/lake/slice").status() == 404
+  })
+}
+
+fn link(query: Str) -> Text { ask(query).text_at("url") }
+
+fn get_range(url: Str, range: Str) -> Reply {
+  anonymous().with_header("range", "bytes={range}").get(url)
+}
+
+const whole_surface = "depth=0.5&time=2026-01-01T13:00:00%2B01:00"
+const surface_cells = "......e0" + "w2w3..e1" + "w0w1..e2"
+
+test "a slice joins its files across the seam, and fills what they lack" {
+  with_files(() => {
+    expect anonymous().get(link(pacific)).body == "e0..e1w2"
+    expect anonymous().get(link("{pacific}&order=time,depth,longitude,latitude")).body == "e0e1..w2"
+    expect anonymous().get(link(whole_surface)).body == surface_cells
+    expect anonymous().get(link("time=2026-01-02")).body == "..".repeat(36)
+  })
+}
+
+test "a file that's described but not uploaded has no cells yet" {
+  with_files(() => {
+    _ = add_file("middle", Sketch { ..surface, longitude: `{"values":[0]}` })
+    expect anonymous().get(link(whole_surface)).body == surface_cells
+  })
+}
+
+test "every range of a slice is that range of the full download" {
+  with_files(() => {
+    url = link(pacific)
+    for first in 0..8 {
+      for last in first..8 {
+        part = get_range(url, "{first}-{last}")
+        expect part.status() == 206 and part.body == "e0..e1w2"[first..last + 1]
+        expect part.header("content-range") == "bytes {first}-{last}/8"
+      }
+    }
+
+    expect get_range(url, "-3").body == "1w2" and get_range(url, "5-99").body == "1w2"
+    past_end = get_range(url, "8-")
+    expect past_end.status() == 416 and past_end.header("content-range") == "bytes */8"
+  })
+}
+
+test "a download follows HTTP's conditions" {
+  with_files(() => {
+    url = link(pacific)
+    head = anonymous().call("HEAD", url, "")
+    expect head.header("content-length") == "8" and head.header("accept-ranges") == "bytes"
+    tag = head.header("etag")
+    expect anonymous().with_header("if-none-match", tag).get(url).status() == 304
+    expect anonymous().with_header("if-match", `"other"`).get(url).status() == 412
+
+    resuming = anonymous().with_header("range", "bytes=6-")
+    expect resuming.with_header("if-range", tag).get(url).body == "w2"
+    expect resuming.with_header("if-range", `"other"`).get(url).body == "e0..e1w2"
+  })
+}
+
+test "a link gives the same bytes after a new file, a repeated upload and a power failure" {
+  with_files(() => {
+    url = link(whole_surface)
+    store("middle", Sketch { ..surface, longitude: `{"values":[0]}` }, "m0m1m2")
+    _ = put_bytes("west", "w0w1w2w3")
+    power_loss()
+    start([])
+    expect get_range(url, "3-").body == surface_cells[3..]
+    expect anonymous().get(link(whole_surface)).body == "....m0e0" + "w2w3m1e1" + "w0w1m2e2"
+  })
+}
+
+test "a link is refused once one of its files has other bytes" {
+  with_files(() => {
+    (url, elsewhere) = (link(pacific), link("longitude=90&{whole_surface}"))
+    _ = put_bytes("west", "W0W1W2W3")
+    expect is_refused(get_range(url, "4-"), 410, "slice_gone")
+    expect anonymous().get(elsewhere).body == "e0e1e2"
+    expect anonymous().get(link(pacific)).body == "e0..e1W2"
+  })
+}
+
+test "a link that has been altered is refused" {
+  with_files(() => {
+    url = link(pacific)
+    expect anonymous().get(url.replace("-30..10", "0..30")).status() == 410
+    expect anonymous().get(url.replace("latitude,longitude", "longitude,latitude")).status() == 410
+    expect anonymous().get("/datasets/sea/slice/nonsense").status() == 404
+  })
+}
+
+test "a download that races with a replacement has the old bytes, or is refused" {
+  with_files(() => {
+    url = link(pacific)
+    (reply, _) = simulate(only: [], () => {
+      tasks.all(() => anonymous().get(url), () => put_bytes("west", "W0W1W2W3"))
+    })
+
+    expect if reply.status() == 200 { reply.body == "e0..e1w2" } else { reply.status() == 410 }
+  })
+}
+
+test "whatever fails, a download that completes has the right bytes" {
+  with_files(() => {
+    url = link(pacific)
+    reply = simulate(() => anonymous().get(url))
+    if reply.end is :status(200) { expect reply.body == "e0..e1w2" }
+    expect anonymous().get(url).body == "e0..e1w2"
   })
 }

@@ -20,6 +20,12 @@ fn Query.along(self, axis: Axis) -> Text? {
   PerAxis { time: @time, depth: @depth, latitude: @latitude, longitude: @longitude }.along(axis)
 }
 
+pub fn Query.encoded(self) -> Text {
+  var pairs = Axis.all.filter_map(axis => "{axis.name}={(try @along(axis)).percent_encode()}")
+  pairs.push("order={@storage_order().map(axis => axis.name).join(",")}")
+  pairs.join("&")
+}
+
 pub fn Query.ranges(self, grid: Grid) -> PerAxis<Range> {
   per_axis(axis => match @along(axis) {
     some(text) => parse_range(axis, text)

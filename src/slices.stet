@@ -1,7 +1,10 @@
 // A slice is a box of a dataset's grid, along with the files that have cells in it. Nothing is
 // stored for one: it's worked out from the query at each request.
+import bytes
+import codec
 import error
-import ./arcs { Arc }
+import sha256
+import ./arcs { Arc, Extent }
 import ./axes { Axis, Coordinate, PerAxis }
 import ./grids { Grid }
 import ./layouts { Layout, Order }
@@ -20,6 +23,24 @@ pub data Slice {
 }
 
 pub fn latest(state: State, dataset: Str, query: Query) -> Slice {
+  as_of(state, dataset, query, state.last_version)
+}
+
+// Returns the slice that had this id. Later uploads are left out of it, so its cells are the same
+// as they were. If one of its files has been replaced or removed, it can't be made again.
+pub fn pinned(state: State, dataset: Str, query: Query, id: Str) -> Slice {
+  claim if succeeds { result.id() == id }
+
+  version = id.cut('-').0.to_int() else fail error.not_found("there's no such slice")
+  slice = as_of(state, dataset, query, version)
+  if slice.id() != id {
+    fail error.new(410, "the slice's files have changed, so ask for it again", code: "slice_gone")
+  }
+
+  slice
+}
+
+fn as_of(state: State, dataset: Str, query: Query, version: Int) -> Slice {
   grid = state.grid(dataset)
   ranges = query.ranges(grid)
   order = query.storage_order()
@@ -31,7 +52,7 @@ pub fn latest(state: State, dataset: Str, query: Query) -> Slice {
   var sources = List<Source>()
   for row in state.files.all().under(dataset) {
     file = row.value()
-    if file.content is some(content) and file.layout.meets(box) {
+    if file.content is some(content) and content.version <= version and file.layout.meets(box) {
       sources.push(Source { name: row.key().1, layout: file.layout, content })
     }
   }
@@ -47,4 +68,24 @@ pub fn Slice.size(self) -> Int { arcs.cells_in(@box) * @grid.cell.size() }
 
 pub fn Slice.coordinates(self, axis: Axis) -> List<Coordinate> {
   selection.coordinates(axis, @grid.axes.along(axis), @ranges.along(axis), @box.along(axis))
+}
+
+// The version of its newest file, and a hash of all that its bytes and their meaning depend on.
+pub fn Slice.id(self) -> Text {
+  var hash = sha256.Sha256.new()
+  hash.add(bytes.encode((@grid.cell.format, @grid.cell.fill, @sources.size)))
+  for axis in @order { hash.add(bytes.encode((axis.name, @coordinates(axis)))) }
+  for source in @sources {
+    hash.add(source.content.sha256)
+    for axis in source.layout.order {
+      Extent { arc, is_reversed } = source.layout.extents.along(axis)
+      window = @box.along(axis)
+      hash.add(
+        bytes.encode((axis.name, arc.first - window.first, arc.count, arc.ring, is_reversed))
+      )
+    }
+  }
+
+  version = @sources.map(source => source.content.version).max() else 0
+  "{version}-{codec.hex(hash.digest()[..16])}"
 }

@@ -12,8 +12,9 @@ const name_characters =
 pub type Name = Text
   where 1 <= it.size <= 200 and it[0] != '.' and it.bytes.all(c => name_characters.has(c))
 
-// A file's bytes, which are in the vault under `key`.
-pub data Content { key: Text, sha256: Text }
+// A file's bytes, which are in the vault under `key`. Bytes that came later have a higher
+// `version`.
+pub data Content { key: Text, sha256: Text, version: Int }
 
 // `id` tells a file from a later one with the same name. It has no content until it's uploaded.
 pub data File { id: Text, layout: Layout, content: Content? = none }
@@ -23,6 +24,7 @@ pub type State {
   pub datasets: store.Table<Text, Frozen<Grid>> = store.Table(),
   // By dataset and name. Each slice walks its dataset's rows, which Frozen keeps unpacked.
   pub files: store.Table<(Text, Text), Frozen<File>> = store.Table(),
+  pub last_version: Int = 0,
 }
 
 pub State is store.Tables
@@ -53,7 +55,8 @@ pub fn State.keys_in_use(self) -> Set<Text> {
 
 pub State is saved_state.Stored {
   fn rules(before: State, after: State, edit tx: Tx) {
-    State { datasets, files } = after  // A new table won't compile until it's listed here.
+    // A new table won't compile until it's listed here.
+    State { datasets, files, last_version: _ } = after
 
     is_fixed = datasets.all_changes(before.datasets, (_, was, now) => was is none or now is none)
     tx.guard_rule("a dataset's grid never changes", is_fixed)

@@ -42,7 +42,15 @@ fn attach(
     fail error.conflict("the file was described anew during the upload", code: "file_differs")
   }
 
-  stored = File { ..file.value, content: Content { key: saved.key, sha256: saved.sha256 } }
+  // The same bytes keep their version, so that a retry doesn't end anyone's link.
+  version = if file.content is some(held) and held.sha256 == saved.sha256 {
+    held.version
+  } else {
+    state.last_version += 1
+    state.last_version
+  }
+
+  stored = File { ..file.value, content: Content { key: saved.key, sha256: saved.sha256, version } }
   state.files.put((dataset, name), Frozen.of(stored))
   (stored, file.content)
 }

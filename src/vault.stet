@@ -50,3 +50,16 @@ pub fn discard(key: Str) {
     logging.warn("couldn't remove an unused array", [("reason", "{e.reason}")])
   }
 }
+
+// Reads parts of arrays, and keeps the one that it read last open.
+pub type Reader { open: (Text, io.File)? = none }
+
+pub fn Reader.new() -> Reader { Reader {} }
+
+pub fn Reader.read_at(edit self, key: Str, at: Int, edit into: [u8]) {
+  if not (@open is some((open_key, _)) and open_key == key) { @open = (key, io.open(path(key))) }
+  (_, file) = @open else panic("it has just been opened")
+  if file.read_at(at, edit into) != into.size {
+    fail error.other("a stored array is shorter than its description")
+  }
+}
