@@ -11,6 +11,7 @@ pub const description_limits = http.Options { max_body: 128 << 20, memory: 1 << 
 
 pub fn add_routes(edit router: http.Router<Text>) {
   router.with(description_limits, group => group.write("PUT /datasets/:dataset", declare))
+  router.write("DELETE /datasets/:dataset", remove)
   router.read("GET /datasets", list)
   router.read("GET /datasets/:dataset", show)
 }
@@ -25,6 +26,18 @@ fn declare(caller: Staff<Text>, request: Request, dataset: Name, given: GridJson
 
     state.datasets.insert(dataset, grid)
     http.empty(201)
+  })
+}
+
+fn remove(caller: Staff<Text>, request: Request, dataset: Name) -> Response {
+  database.write(request, caller, (state, _) => {
+    _ = state.grid(dataset)
+    if state.files.count_under(dataset) > 0 {
+      fail error.conflict("remove the dataset's files first", code: "has_files")
+    }
+
+    state.datasets.remove(dataset)
+    http.empty(204)
   })
 }
 

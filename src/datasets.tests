@@ -1,3 +1,4 @@
+import tasks
 import server/scenarios { anonymous, power_loss, start }
 import ./scenes { Sketch, is_refused, staff, with_server }
 
@@ -75,5 +76,29 @@ test "datasets are listed in pages" {
     first = anonymous().get("/datasets?limit=2")
     expect first.json_at("datasets") == `["a","b"]`
     expect anonymous().get("/datasets?from={first.text_at("next")}").body == `{"datasets":["c"]}`
+  })
+}
+
+test "staff can remove a dataset once it has no files" {
+  scenes.with_sea(() => {
+    _ = scenes.add_file("all", Sketch {})
+    expect is_refused(staff().delete("/datasets/sea"), 409, "has_files")
+    for path in ["/datasets/sea/files/all", "/datasets/sea"] {
+      expect anonymous().delete(path).status() == 401
+      expect staff().delete(path).status() == 204
+      expect staff().delete(path).status() == 404
+    }
+
+    expect scenes.declare(Sketch { depth: `{"values":[1]}` }).status() == 201
+  })
+}
+
+test "a file that's described as its dataset is removed never ends up without one" {
+  scenes.with_sea(() => {
+    (added, removed) = simulate(only: [], () => {
+      tasks.all(() => scenes.add_file("all", Sketch {}), () => staff().delete("/datasets/sea"))
+    })
+
+    expect (added.status(), removed.status()) is (201, 409) | (404, 204)
   })
 }

@@ -1,6 +1,6 @@
 import tasks
 import server/scenarios { Reply, anonymous, power_loss, start }
-import ./scenes { Sketch, add_file, is_refused, put_bytes, with_sea }
+import ./scenes { Sketch, add_file, is_refused, put_bytes, staff, with_sea }
 
 with scenarios
 
@@ -185,5 +185,23 @@ test "whatever fails, a download that completes has the right bytes" {
     reply = simulate(() => anonymous().get(url))
     if reply.end is :status(200) { expect reply.body == "e0..e1w2" }
     expect anonymous().get(url).body == "e0..e1w2"
+  })
+}
+
+test "a link is refused once one of its files is removed, and a new link has the fill" {
+  with_files(() => {
+    url = link(pacific)
+    expect staff().delete("/datasets/sea/files/east").status() == 204
+    expect is_refused(get_range(url, "4-"), 410, "slice_gone")
+    expect anonymous().get(link(pacific)).body == "......w2"
+  })
+}
+
+test "a link doesn't carry over to another grid of the same name" {
+  with_sea(() => {
+    url = link("")
+    _ = staff().delete("/datasets/sea")
+    expect scenes.declare(Sketch { depth: `{"values":[1,2,3]}` }).status() == 201
+    expect anonymous().get(url).status() == 410
   })
 }

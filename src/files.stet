@@ -9,6 +9,7 @@ import ./descriptions { ArrayJson }
 import ./grids { Grid }
 import ./layouts { Array, Layout }
 import ./state { File, Name, database }
+import ./vault
 
 const max_files_per_dataset = 100_000
 
@@ -17,6 +18,7 @@ pub fn add_routes(edit router: http.Router<Text>) {
     group.write("PUT /datasets/:dataset/files/:file", describe)
   })
 
+  router.write("DELETE /datasets/:dataset/files/:file", remove)
   router.read("GET /datasets/:dataset/files", list)
   router.read("GET /datasets/:dataset/files/:file", show)
 }
@@ -63,6 +65,16 @@ fn place(grid: Grid, array: Array) -> Layout {
 
 fn incompatible(field: Str, reason: error.Sentence) -> error.Error {
   error.with_field(error.conflict(reason, code: "incompatible_grid"), field)
+}
+
+fn remove(caller: Staff<Text>, dataset: Name, file: Name) {
+  removed = database.change(caller, (state, _) => {
+    held = state.file(dataset, file).content
+    state.files.remove((dataset, file))
+    held
+  })
+
+  if removed is some(content) { vault.discard(content.key) }
 }
 
 // A file has no `sha256` until its bytes have been uploaded.

@@ -92,3 +92,28 @@ test "whatever fails, a file has its old bytes or its new ones, and the others a
     expect count_files_containing(kept) == 1 and count_files_containing(gone) == 0
   })
 }
+
+test "removing a file frees its bytes" {
+  with_described_file(() => {
+    _ = put_bytes("all", first)
+    expect staff().delete("/datasets/sea/files/all").status() == 204
+    expect not is_listed_with(first) and count_files_containing(first) == 0
+  })
+}
+
+test "an upload isn't kept under a description that came after it began" {
+  with_described_file(() => {
+    slow = staff().with_slow_body(10s)
+    (reply, _) = tasks.all(
+      () => slow.call_with_bytes("PUT", "/datasets/sea/files/all/data", first),
+      () => {
+        wait(5s)
+        _ = staff().delete("/datasets/sea/files/all")
+        expect add_file("all", Sketch { latitude: `{"values":[30,0,-30]}` }).status() == 201
+      },
+    )
+
+    expect is_refused(reply, 409, "file_differs")
+    expect not is_listed_with(first) and count_files_containing(first) == 0
+  })
+}
