@@ -1,0 +1,169 @@
+#!/usr/bin/env python3
+"""Runs the built server on a grid of 1/12 degree, for what a simulation can't show: real sockets
+and files, how much is read, and memory. DEPTHS makes the two files larger, by 35 MB for each."""
+import hashlib
+import http.client
+import json
+import os
+import subprocess
+import sys
+import time
+from array import array
+
+TOKEN = "a-token-for-this-script"
+PORT = int(os.environ["PORT"])
+DEPTHS, ROWS, COLUMNS = int(os.environ.get("DEPTHS", 3)), 2041, 4320
+LEVEL = ROWS * COLUMNS
+FILL = 0xFFFFFFFF
+CELL = {"size": 4, "format": f"uint32 {sys.byteorder}-endian", "fill": "ffffffff"}
+AXES = {
+    "time": {"start": "2026-01-01T12:00:00Z", "step": 86400, "count": 3},
+    "depth": {"start": 0, "step": 10, "count": DEPTHS},
+    "latitude": {"start": -80, "step": 1 / 12, "count": ROWS},
+    "longitude": {"start": -180, "step": 1 / 12, "count": COLUMNS},
+}
+
+
+def start():
+    environment = {**os.environ, "STAFF_TOKENS": f"ann:{TOKEN}"}
+    server = subprocess.Popen([os.environ["PROGRAM"]], env=environment, stdout=subprocess.PIPE)
+    assert server.stdout.readline(), "the server didn't start"
+    return server
+
+
+def call(method, path, status, body=None, headers={}):
+    connection = http.client.HTTPConnection("127.0.0.1", PORT, timeout=300)
+    connection.request(method, path, body, {"authorization": f"Bearer {TOKEN}", **headers})
+    reply = connection.getresponse()
+    assert reply.status == status, (method, path, reply.status, reply.read(300))
+    return reply
+
+
+def put_json(path, value):
+    call("PUT", path, 201, json.dumps(value), {"content-type": "application/json"})
+
+
+def describe(query, dataset="sea"):
+    return json.load(call("GET", f"/datasets/{dataset}/slice?{query}", 200))
+
+
+def upload(name, day, order, **axes):
+    """Each cell holds its own number in the file, so a wrong offset can't go unnoticed."""
+    path = f"/datasets/sea/files/{name}"
+    days = {"values": [f"2026-01-0{day}T12:00:00Z"]}
+    put_json(path, {"cell": CELL, "order": order, "axes": {**AXES, "time": days, **axes}})
+    levels = (array("I", range(i * LEVEL, (i + 1) * LEVEL)).tobytes() for i in range(DEPTHS))
+    call("PUT", f"{path}/data", 200, levels, {"content-length": str(4 * LEVEL * DEPTHS)})
+
+
+def upload_two_days():
+    put_json("/datasets/sea", {"cell": CELL, "axes": AXES})
+    upload(
+        "by-rows", 1, ["time", "depth", "latitude", "longitude"],
+        latitude={"start": 90, "step": -1 / 12, "count": ROWS},
+        longitude={"start": 0, "step": 1 / 12, "count": COLUMNS},
+    )
+    upload("by-columns", 2, ["time", "depth", "longitude", "latitude"])
+
+
+def expected_cell(moment, depth, latitude, longitude):
+    level = round(depth / 10) * LEVEL
+    if moment.startswith("2026-01-01"):
+        return level + round((90 - latitude) * 12) * COLUMNS + round(longitude * 12) % COLUMNS
+    if moment.startswith("2026-01-02"):
+        return level + round((longitude + 180) * 12) % COLUMNS * ROWS + round((latitude + 80) * 12)
+    return FILL
+
+
+def counter(server, file, name):
+    """Reads one of Linux's counts for a process. Other systems have none."""
+    if sys.platform != "linux":
+        return 0
+    with open(f"/proc/{server.pid}/{file}") as lines:
+        return next(int(line.split()[1]) for line in lines if line.startswith(name))
+
+
+def check_bay(server, longitudes):
+    bay = describe(f"longitude={longitudes}&latitude=-20..-15")
+    assert bay["shape"] == [3, DEPTHS, 61, 61]
+    times, depths, rows, columns = (bay["axes"][axis]["values"] for axis in bay["order"])
+    expected = [expected_cell(t, d, y, x) for t in times for d in depths for y in rows for x in columns]
+
+    before = counter(server, "io", "rchar")
+    assert call("GET", bay["url"], 200).read() == array("I", expected).tobytes()
+    read = counter(server, "io", "rchar") - before
+    stored = bay["size"] * 2 // 3
+    print(f"a bay with {stored} stored bytes took {read} bytes of reading")
+    assert read <= stored + 4096  # The request counts too.
+
+
+def digest(*replies):
+    found = hashlib.sha256()
+    for reply in replies:
+        while chunk := reply.read(1 << 20):
+            found.update(chunk)
+    return found.digest()
+
+
+def check_whole_grid(server):
+    whole = describe("")
+    began = time.monotonic()
+    full = digest(call("GET", whole["url"], 200))
+    print(f"{whole['size']} bytes took {time.monotonic() - began:.1f} s")
+
+    cut = whole["size"] // 2 + 1
+    ranges = [f"bytes=0-{cut - 1}", f"bytes={cut}-"]
+    assert digest(*(call("GET", whole["url"], 206, headers={"range": r}) for r in ranges)) == full
+    peak = counter(server, "status", "VmHWM") >> 10
+    print(f"the most memory in use was {peak} MB")
+    assert peak < 100
+
+
+def check_removal_during_download():
+    url = describe("")["url"]
+    reply = call("GET", url, 200)
+    call("DELETE", "/datasets/sea/files/by-columns", 204)
+    try:
+        while reply.read(1 << 20):
+            pass
+    except ConnectionResetError:
+        pass
+    assert reply.length > 0, "the download should have been cut short"
+    call("GET", url, 410, headers={"range": "bytes=1000-"})
+
+
+def check_longest_axes():
+    million = range(1_000_000)
+    hour = lambda i: time.strftime("%Y-%m-%dT%H:%M:%SZ", time.gmtime(i * 3600))
+    axes = {
+        "time": {"values": [hour(i) for i in million]},
+        "depth": {"values": list(range(18_000))},
+        "latitude": {"values": [i / 12_000 for i in million]},
+        "longitude": {"values": [0]},
+    }
+    put_json("/datasets/vast", {"cell": CELL, "axes": axes})
+    order = ["latitude", "time", "depth", "longitude"]
+    put_json("/datasets/vast/files/all", {"cell": CELL, "order": order, "axes": axes})
+    for path in ["/datasets/vast", "/datasets/vast/files/all"]:
+        assert json.load(call("GET", path, 200))["axes"] == axes
+
+    whole = describe("", "vast")
+    assert whole["size"] == 72 * 10**15
+    assert call("GET", whole["url"], 206, headers={"range": "bytes=-5"}).read() == b"\xff" * 5
+
+
+server = start()
+try:
+    upload_two_days()
+    server.kill()
+    server.wait()
+    server = start()
+    check_bay(server, "177..-178")  # the seam of the grid, and of one file
+    check_bay(server, "-2..3")  # the seam of the other file
+    check_whole_grid(server)
+    check_removal_during_download()
+    check_longest_axes()
+    server.terminate()
+    assert server.wait(30) == 0
+finally:
+    server.kill()
