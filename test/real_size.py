@@ -89,8 +89,10 @@ def check_bay(server, longitudes):
     times, depths, rows, columns = (bay["axes"][axis]["values"] for axis in bay["order"])
     expected = [expected_cell(t, d, y, x) for t in times for d in depths for y in rows for x in columns]
 
-    before = counter(server, "io", "rchar")
-    assert call("GET", bay["url"], 200).read() == array("I", expected).tobytes()
+    # Reads that miss the page cache can be counted more than once, so measure a second download.
+    for _ in range(2):
+        before = counter(server, "io", "rchar")
+        assert call("GET", bay["url"], 200).read() == array("I", expected).tobytes()
     read = counter(server, "io", "rchar") - before
     stored = bay["size"] * 2 // 3
     print(f"a bay with {stored} stored bytes took {read} bytes of reading")
