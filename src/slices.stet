@@ -1,8 +1,8 @@
 // A slice is a box of a dataset's grid, along with the files that have cells in it. Nothing is
 // stored for one: it's worked out from the query at each request.
-import bytes
 import codec
 import error
+import json
 import sha256
 import ./arcs { Arc, Extent }
 import ./axes { Axis, Coordinate, PerAxis }
@@ -73,16 +73,14 @@ pub fn Slice.coordinates(self, axis: Axis) -> List<Coordinate> {
 // The version of its newest file, and a hash of all that its bytes and their meaning depend on.
 pub fn Slice.id(self) -> Text {
   var hash = sha256.Sha256.new()
-  hash.add(bytes.encode((@grid.cell.format, @grid.cell.fill, @sources.size)))
-  for axis in @order { hash.add(bytes.encode((axis.name, @coordinates(axis)))) }
+  hash.add(json.encode((@grid.cell.format, @grid.cell.fill, @sources.size)))
+  for axis in @order { hash.add(json.encode((axis.name, @coordinates(axis)))) }
   for source in @sources {
     hash.add(source.content.sha256)
     for axis in source.layout.order {
       Extent { arc, is_reversed } = source.layout.extents.along(axis)
       window = @box.along(axis)
-      hash.add(
-        bytes.encode((axis.name, arc.first - window.first, arc.count, arc.ring, is_reversed))
-      )
+      hash.add(json.encode((axis.name, arc.first - window.first, arc.count, arc.ring, is_reversed)))
     }
   }
 
