@@ -4,8 +4,15 @@ import ./main
 
 const token = "a-token-for-these-tests"
 
-pub fn with_server(scene: fn()) {
-  scenarios.run(main.main, settings: ["STAFF_TOKENS=ann:{token}"], scene)
+pub fn with_server(scene: fn()) { with_server_on([], scene) }
+
+pub fn with_server_on(files: [(Str, Str)], scene: fn()) {
+  scenarios.run(
+    main.main,
+    settings: ["STAFF_TOKENS=ann:{token}", "DATA=data"],
+    files: files.map(x => (x.0, x.1.bytes)),
+    scene,
+  )
 }
 
 pub fn staff() -> TestClient {

@@ -49,6 +49,8 @@ pub fn State.overlaps_another(self, dataset: Str, name: Str, layout: Layout) -> 
   false
 }
 
+pub fn State.is_unused(self) -> Bool { @datasets.size() == 0 and @last_version == 0 }
+
 pub fn State.keys_in_use(self) -> Set<Text> {
   Set.of(@files.all().values().filter_map(file => file.content?.key))
 }

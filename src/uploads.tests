@@ -117,3 +117,9 @@ test "an upload isn't kept under a description that came after it began" {
     expect not is_listed_with(first) and count_files_containing(first) == 0
   })
 }
+
+test "a server that starts without its store leaves the arrays alone" {
+  scenes.with_server_on([("data/arrays/0123", first)], () => {
+    expect count_files_containing(first) == 1
+  })
+}

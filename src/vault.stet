@@ -17,6 +17,11 @@ fn path(key: Str) -> Path { "{folder()}/{key}" }
 // until it's complete, so this has to run before any request does.
 pub fn prepare() {
   io.make_folders(folder())
+
+  // Arrays beside a store that has never been used mean that the store is lost, or yet to be
+  // restored.
+  if database.state().is_unused() { return }
+
   in_use = database.state().keys_in_use()
   for name in io.list_names(folder()) {
     if not in_use.has(name) { io.remove(path(name)) }
