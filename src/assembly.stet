@@ -34,8 +34,8 @@ pub fn send<E>(
     block = block_at(slice.box, slice.order, cell, min(max_cells, end_cell - cell))
     var bytes = slice.grid.cell.fill.repeat(arcs.cells_in(block))
     for source in slice.sources {
-      if not source.layout.meets(block) { continue }
-      runs = reads.runs(source.layout, block, slice.order)
+      if not source.file.layout.meets(block) { continue }
+      runs = reads.runs(source.file.layout, block, slice.order)
       fetch(runs, tuning.merging, cell_size, edit buffer, edit bytes, (at, into) => {
         read_at(source, at, edit into)
       })

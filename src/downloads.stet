@@ -101,7 +101,7 @@ fn write_range(slice: Slice, first: Int, end: Int, edit to: http.BodyWriter) {
     assembly.Tuning {},
     (source, at, into) => {
       if not tasks.yield_now() { fail error.stopped("the download was canceled") }
-      reader.read_at(source.content.key, at, edit into)
+      reader.read_at(source.content().key, at, edit into)
     },
     bytes => to.add(bytes),
   )

@@ -7,12 +7,17 @@ import sha256
 import ./arcs { Arc, Extent }
 import ./axes { Axis, Coordinate, PerAxis }
 import ./grids { Grid }
-import ./layouts { Layout, Order }
+import ./layouts { Order }
 import ./queries { Query }
 import ./selection { Range }
-import ./state { Content, State }
+import ./state { Content, File, State }
 
-pub data Source { name: Text, layout: Layout, content: Content }
+// An uploaded file. It shares the stored row, since each download may hold many thousands of these.
+pub data Source { name: Text, file: Frozen<File> } where file.content is not none
+
+pub fn Source.content(self) -> read Content {
+  @file.content else panic("a source has been uploaded")
+}
 
 pub data Slice {
   grid: Frozen<Grid>,
@@ -53,7 +58,7 @@ fn as_of(state: State, dataset: Str, query: Query, version: Int) -> Slice {
   for row in state.files.all().under(dataset) {
     file = row.value()
     if file.content is some(content) and content.version <= version and file.layout.meets(box) {
-      sources.push(Source { name: row.key().1, layout: file.layout, content })
+      sources.push(Source { name: row.key().1, file })
     }
   }
 
@@ -76,14 +81,14 @@ pub fn Slice.id(self) -> Text {
   hash.add(json.encode((@grid.cell.format, @grid.cell.fill, @sources.size)))
   for axis in @order { hash.add(json.encode((axis.name, @coordinates(axis)))) }
   for source in @sources {
-    hash.add(source.content.sha256)
-    for axis in source.layout.order {
-      Extent { arc, is_reversed } = source.layout.extents.along(axis)
+    hash.add(source.content().sha256)
+    for axis in source.file.layout.order {
+      Extent { arc, is_reversed } = source.file.layout.extents.along(axis)
       window = @box.along(axis)
       hash.add(json.encode((axis.name, arc.first - window.first, arc.count, arc.ring, is_reversed)))
     }
   }
 
-  version = @sources.map(source => source.content.version).max() else 0
+  version = @sources.map(source => source.content().version).max() else 0
   "{version}-{codec.hex(hash.digest()[..16])}"
 }

@@ -69,8 +69,9 @@ pub State is saved_state.Stored {
 
     tx.guard_rule("a dataset outlasts its files", no_strays)
 
-    all_fit = files.all_changes(before.files, ((dataset, name), _, now) => {
+    all_fit = files.all_changes(before.files, ((dataset, name), was, now) => {
       file = now else return true
+      if was?.layout == file.layout { return true }
       grid = datasets.get(dataset) else return false
       file.layout.is_shaped_for(grid) and not after.overlaps_another(dataset, name, file.layout)
     })
