@@ -21,3 +21,30 @@
 5. Asking for one bay reads only that bay's bytes, and the short gaps between them.
 6. Only staff change the data. An upload that was acknowledged survives a crash, and one that was
    cut short is never served.
+
+## Other rules
+- Degrees are rounded to the nearest microarcsecond, depths to a micrometer and times to a
+  microsecond, and then have to match exactly. A step is rounded before it's multiplied, so write
+  1/12 with ten places or more.
+- Latitudes are from -90 to 90, longitudes from -720 to 720, depths within 100 km of the surface, and
+  times in the years 0 to 9999.
+- A grid's values may come in any order, and are sorted. None may repeat, so a grid or a file can't
+  have both 0 and 360.
+- A file that has only every second point of the grid is incompatible.
+- A file takes up its cells as soon as it's described, so an overlap is refused then. They read as
+  the fill value until its bytes are uploaded.
+- A dataset's grid and a file's description never change. Sending the same one again gets 204, and
+  another gets 409. To correct one, remove it first.
+- An upload that's cut short has to be sent again from its start.
+- A range that reaches past the grid gives just the grid's points. One that has none gets 422.
+- A range of 360 degrees or more has each meridian once, from its western end. `180..-180` is one
+  meridian.
+- A query's unknown fields are ignored, so `lon=` in place of `longitude=` selects every longitude.
+- A slice's link doesn't expire, but gets 404 once its dataset has been removed.
+- If a file is replaced or removed during a download that still needs it, the response is cut short.
+- A request for several byte ranges at once gets the whole slice.
+- A name has up to 200 letters, digits, `-`, `_` and `.`, and doesn't begin with `.`. Any other gets
+  404.
+- A cell has up to 256 bytes, an axis a million points, a grid 2^56 bytes, and a dataset 100,000
+  files.
+- At each start, anything in DATA/arrays that no file refers to is deleted, unless the store is new.

@@ -1,4 +1,10 @@
 // An HTTP store of gridded files, which serves slices of them. NOTES.md has its rules.
+//
+// - Geometry, with no input or output: axes, grids, arcs, layouts and selection.
+// - From a query to bytes: queries, then slices, then assembly, which plans with reads.
+// - Storage: state has the tables, and vault has the arrays on disk.
+// - Routes: datasets, files, uploads and downloads. Their JSON is in descriptions.
+
 import cores
 import settings
 import system
