@@ -31,6 +31,13 @@ pub fn place(grid: Grid, array: Array) -> Layout {
     }
   }
 
+  // It's refused only if it has another cell, or there's an axis along which it lies nowhere.
+  claim if fails and array.cell == grid.cell {
+    any axis: Axis {
+      lies_nowhere(axis, grid.axes.along(axis), array.axes.along(axis))
+    }
+  }
+
   if array.cell != grid.cell { fail Incompatible.other_cell }
   extents = per_axis(axis => {
     find_extent(axis, grid.axes.along(axis), array.axes.along(axis))
@@ -41,12 +48,18 @@ pub fn place(grid: Grid, array: Array) -> Layout {
 }
 
 // Each of a file's coordinates is the same place as the grid point that the extent takes it for.
+// Only longitudes go on from the last point to the first.
 spec fn lies_at(axis: Axis, points: [Coordinate], stored: [Coordinate], extent: Extent) -> Bool {
   extent.arc.ring == points.size
     and extent.arc.count == stored.size
+    and (axis == :longitude or extent.arc.first + stored.size <= points.size)
     and every position in 0..stored.size {
       is_same_place(axis, stored[position], points[extent.index(position)])
     }
+}
+
+spec fn lies_nowhere(axis: Axis, points: [Coordinate], stored: [Coordinate]) -> Bool {
+  every extent: Extent { not lies_at(axis, points, stored, extent) }
 }
 
 spec fn is_same_place(axis: Axis, a: Int, b: Int) -> Bool {
@@ -54,7 +67,9 @@ spec fn is_same_place(axis: Axis, a: Int, b: Int) -> Bool {
 }
 
 fn find_extent(axis: Axis, points: Points, stored: [Coordinate]) -> Extent? {
+  proved require axis != :longitude or grids.is_under_a_turn(points)
   claim if result is some(extent) { lies_at(axis, points, stored, extent) }
+  claim if result is none { lies_nowhere(axis, points, stored) }
 
   if not (1 <= stored.size <= points.size) { return none }
   try_direction(axis, points, stored, false) else try_direction(axis, points, stored, true)
@@ -62,10 +77,27 @@ fn find_extent(axis: Axis, points: Points, stored: [Coordinate]) -> Extent? {
 
 fn try_direction(axis: Axis, points: Points, stored: [Coordinate], is_reversed: Bool) -> Extent? {
   require 1 <= stored.size <= points.size
+  proved require axis != :longitude or grids.is_under_a_turn(points)
   claim if result is some(extent) { lies_at(axis, points, stored, extent) }
+  claim every extent: Extent {
+    if extent.is_reversed == is_reversed and lies_at(axis, points, stored, extent) {
+      result == extent
+    }
+  }
 
   start = renumber(axis, points, stored[if is_reversed { stored.size - 1 } else { 0 }])
   first = points.partition_point(point => point < start)
+  prove every found: Extent {
+    if found.is_reversed == is_reversed and lies_at(axis, points, stored, found) {
+      found.arc.first == first and every i in 0..stored.size {
+        renumber(axis, points, stored[i]) == points[found.index(i)]
+      }
+    }
+  } by {
+    prove every i in 0..stored.size { renumber(axis, points, stored[i]) == points[found.index(i)] }
+    prove start == points[found.arc.first]
+  }
+
   if first == points.size { return none }
   if axis != :longitude and first + stored.size > points.size { return none }
 
@@ -79,6 +111,9 @@ fn try_direction(axis: Axis, points: Points, stored: [Coordinate], is_reversed: 
 
 // A file may number its longitudes from 0 where the grid has them from -180, or any other way.
 fn renumber(axis: Axis, points: Points, coordinate: Coordinate) -> Int {
+  proved require axis != :longitude or grids.is_under_a_turn(points)
+  claim every point in points { is_same_place(axis, coordinate, point) == (result == point) }
+
   if axis == :longitude { axes.east_of(points[0], coordinate) } else { coordinate }
 }
 
@@ -95,8 +130,18 @@ pub fn Layout.arcs(self) -> PerAxis<Arc> { per_axis(axis => @extents.along(axis)
 
 // Whether the file has any cell in a box of the same grid.
 pub fn Layout.meets(self, box: PerAxis<Arc>) -> Bool {
-  claim if not result {
-    every cell: PerAxis<Int> { not (has_cell(@arcs(), cell) and has_cell(box, cell)) }
+  claim result == any cell: PerAxis<Int> { has_cell(@arcs(), cell) and has_cell(box, cell) }
+
+  // Where two arcs meet, one of them has the other's first point.
+  spec corner = per_axis(axis => {
+    own = @extents.along(axis).arc
+    if own.has(box.along(axis).first) { box.along(axis).first } else { own.first }
+  })
+
+  prove if every axis: Axis {
+    @extents.along(axis).arc.has(corner.along(axis)) and box.along(axis).has(corner.along(axis))
+  } {
+    has_cell(@arcs(), corner) and has_cell(box, corner)
   }
 
   @extents.time.arc.meets(box.time)

@@ -19,6 +19,12 @@ pub fn select(grid: Grid, ranges: PerAxis<Range>) -> PerAxis<Arc> {
     }
   }
 
+  claim if succeeds {
+    every axis: Axis {
+      rises(axis, grid.axes.along(axis), ranges.along(axis), result.along(axis))
+    }
+  }
+
   claim if fails {
     any axis: Axis { is_empty(axis, grid.axes.along(axis), ranges.along(axis)) }
   }
@@ -46,9 +52,23 @@ spec fn is_empty(axis: Axis, points: [Coordinate], range: Range) -> Bool {
   every i in 0..points.size { not includes(axis, range, points[i]) }
 }
 
+// What a description calls a point. A meridian has many numbers, and this is the first of them
+// from the range's western end on.
+pub spec fn label(axis: Axis, range: Range, point: Int) -> Int {
+  if axis == :longitude { range.from + (point - range.from).floor_mod(full_turn) } else { point }
+}
+
+// So even a whole turn has to begin at the first point that's east of the range's western end.
+spec fn rises(axis: Axis, points: [Coordinate], range: Range, arc: Arc) -> Bool {
+  arc.ring == points.size and every i in 1..arc.count {
+    label(axis, range, points[arc.index(i - 1)]) < label(axis, range, points[arc.index(i)])
+  }
+}
+
 fn between(axis: Axis, points: Points, range: Range) -> Arc {
   require axis != :longitude
   claim if succeeds { is_exact(axis, points, range, result) }
+  claim if succeeds { rises(axis, points, range, result) }
   claim if fails { is_empty(axis, points, range) }
 
   first = points.partition_point(point => point < range.from)
@@ -60,6 +80,7 @@ fn between(axis: Axis, points: Points, range: Range) -> Arc {
 fn eastward(points: Points, range: Range) -> Arc {
   require grids.is_under_a_turn(points)
   claim if succeeds { is_exact(:longitude, points, range, result) }
+  claim if succeeds { rises(:longitude, points, range, result) }
   claim if fails { is_empty(:longitude, points, range) }
 
   // A whole turn or more has each meridian once.
@@ -71,6 +92,13 @@ fn eastward(points: Points, range: Range) -> Arc {
   first = points.partition_point(point => point < west)
   before_seam = points.partition_point(point => point <= east) - first
   after_seam = points.partition_point(point => point <= east - full_turn)
+
+  // The points from `first` on are met first, and those before it a turn later.
+  prove every i in 0..points.size {
+    (points[i] - range.from).floor_mod(full_turn)
+      == points[i] - west + (if i < first { full_turn } else { 0 })
+  }
+
   if before_seam + after_seam == 0 { fail NoPoints { axis: :longitude } }
   Arc { first: first % points.size, count: before_seam + after_seam, ring: points.size }
 }
@@ -78,6 +106,9 @@ fn eastward(points: Points, range: Range) -> Arc {
 // The coordinates of the selected points. Longitudes are numbered from the range's western end, so
 // they go on rising across the seam.
 pub fn coordinates(axis: Axis, points: Points, range: Range, arc: Arc) -> List<Coordinate> {
+  claim result.size == arc.count
+  claim every i in 0..arc.count { result[i] == label(axis, range, points[arc.index(i)]) }
+
   List.filled_by(arc.count, offset => {
     point = points[arc.index(offset)]
     if axis == :longitude { axes.east_of(range.from, point) } else { point }
