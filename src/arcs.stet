@@ -98,12 +98,15 @@ pub fn Extent.spans_in(self, window: Arc) -> List<Span> {
   spans
 }
 
-spec fn Extent.pairs_up(self, window: Arc, span: Span, i: Int) -> Bool {
-  position = span.position + i
-  offset = if @is_reversed { span.offset - i } else { span.offset + i }
+// Whether a position in a file and an offset in a window are the same point.
+pub spec fn Extent.shares(self, window: Arc, position: Int, offset: Int) -> Bool {
   0 <= position < @arc.count
     and 0 <= offset < window.count
     and @index(position) == window.index(offset)
+}
+
+spec fn Extent.pairs_up(self, window: Arc, span: Span, i: Int) -> Bool {
+  @shares(window, span.position + i, if @is_reversed { span.offset - i } else { span.offset + i })
 }
 
 // What the window has of the extent, if that's laid out in a straight line from offset `start`.

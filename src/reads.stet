@@ -1,7 +1,10 @@
 // Works out which bytes of a file a block of cells needs, and in which reads to fetch them.
-import ./arcs { Arc }
-import ./axes { PerAxis, per_axis }
+part proofs/reads
+
+import ./arcs { Arc, Extent, Span }
+import ./axes { Axis, PerAxis, per_axis }
 import ./layouts { Layout, Order }
+import ./offsets { Pair, Position, cells_from, is_same_byte }
 
 // Cells that are neighbors in the file: `size` bytes from offset `at`. The first goes to offset
 // `to` in the block, and each of the others `step` bytes further, which may be backward.
@@ -9,44 +12,158 @@ pub data Run { at: Size, size: Size, to: Size, step: Int }
 
 pub fn Run.end(self) -> Int { @at + @size }
 
+// Whether the run takes byte `from` of the file to byte `to` of the block.
+pub spec fn Run.moves(self, cell_size: Int, from: Int, to: Int) -> Bool {
+  opaque
+
+  cell_size >= 1
+    and @at <= from < @at + @size
+    and to == @to + (from - @at) / cell_size * @step + (from - @at) % cell_size
+}
+
+// No run is empty, and each one ends before any later one begins.
+pub spec fn are_rising(found: [Run]) -> Bool {
+  every j in 0..found.size {
+    found[j].size > 0 and every i in 0..j { found[i].at + found[i].size <= found[j].at }
+  }
+}
+
 // A cell's offset in the file and in the block, counting only the axes that have been passed.
 data Corner { at: Size, to: Size }
 
 // Returns the runs that hold all of a file's cells in `block`, in the file's order. The block is
 // stored in `order`, with each axis rising.
 pub fn runs(layout: Layout, block: PerAxis<Arc>, order: Order) -> List<Run> {
+  claim are_rising(result)
+  claim every run in result { run.size % layout.cell.size() == 0 }
+
+  // They take each byte that the file shares with the block to its place, and move no other.
+  claim every pair: Pair {
+    is_same_byte(layout, pair.from, block, order, pair.to)
+      == any run in result { run.moves(layout.cell.size(), pair.from, pair.to) }
+  }
+
   cell_size = layout.cell.size()
   in_file = strides(layout.arcs(), layout.order, cell_size)
   in_block = strides(block, order, cell_size)
+  legs = per_axis(axis => Leg {
+    extent: layout.extents.along(axis),
+    window: block.along(axis),
+    in_file: in_file.along(axis),
+    in_block: in_block.along(axis),
+  })
 
+  prove are_legs(legs, layout, block, order)
   var corners: List<Corner> = [Corner { at: 0, to: 0 }]
-  for axis in layout.order[..3] {
-    extent = layout.extents.along(axis)
-    spans = extent.spans_in(block.along(axis))
-    for corner in replace(edit corners, []) {
-      for span in spans {
-        for i in 0..span.count {
-          corners.push(Corner {
-            at: corner.at + (span.position + i) * in_file.along(axis),
-            to: corner.to + (span.offset + i * extent.direction()) * in_block.along(axis),
-          })
-        }
+  proof first_corner(legs, layout.order, corners)
+  for level in 0..3 {
+    invariant are_corners(corners, legs, layout.order, level)
+    invariant are_spaced(corners, cells_from(layout.arcs(), layout.order, level) * cell_size)
+
+    proof next_corners(legs, layout.order, level, corners)
+    proof leg_length(legs, layout, block, order, level)
+    corners = legs.along(layout.order[level]).corners(corners)
+  }
+
+  proof next_corners(legs, layout.order, 3, corners)
+  proof leg_length(legs, layout, block, order, 3)
+  proof last_corners(legs, layout, block, order, corners)
+  legs.along(layout.order[3]).runs(corners)
+}
+
+// One axis of a file and of a block, with the bytes from a cell to its neighbor in each.
+data Leg { extent: Extent, window: Arc, in_file: Int, in_block: Int }
+
+fn Leg.spans(self) -> List<Span> {
+  claim @shares_none(0, @next_position(result, 0))
+  claim every i in 0..result.size { @is_only_span(result[i], @next_position(result, i + 1)) }
+
+  @extent.spans_in(@window)
+}
+
+// Goes from each of `starts` to each point that the file and the block share along this axis.
+fn Leg.corners(self, starts: [Corner]) -> List<Corner> {
+  proved require @in_file >= 1 and are_spaced(starts, @length())
+  claim are_spaced(result, @in_file)
+  claim every corner in result { @reaches(starts, corner.at, corner.to) }
+  claim every pair: Pair {
+    if @reaches(starts, pair.from, pair.to) { has_corner(result, pair.from, pair.to) }
+  }
+
+  spans = @spans()
+  var found = List<Corner>()
+  for row, start in starts {
+    invariant @has_corners_before(found, starts, row, 0)
+
+    for done, span in spans {
+      invariant @has_corners_before(found, starts, row, @next_position(spans, done))
+
+      for i in 0..span.count {
+        invariant @has_corners_before(found, starts, row, span.position + i)
+
+        spec earlier = found
+        found.push(Corner {
+          at: start.at + (span.position + i) * @in_file,
+          to: start.to + (span.offset + i * @extent.direction()) * @in_block,
+        })
+
+        proof @one_more_corner(
+          earlier,
+          found[earlier.size],
+          starts,
+          row,
+          span.position + i,
+          span.offset + i * @extent.direction(),
+        )
       }
+
+      proof @no_corners_between(
+        found,
+        starts,
+        row,
+        span.position + span.count,
+        @next_position(spans, done + 1),
+      )
     }
   }
 
-  fastest = layout.order[3]
-  extent = layout.extents.along(fastest)
-  spans = extent.spans_in(block.along(fastest))
+  found
+}
+
+// Along the file's fastest axis, each span is a run.
+fn Leg.runs(self, starts: [Corner]) -> List<Run> {
+  proved require @in_file >= 1 and are_spaced(starts, @length())
+  claim are_rising(result)
+  claim every run in result { run.size % @in_file == 0 }
+  claim every pair: Pair {
+    @reaches_byte(starts, pair.from, pair.to)
+      == any run in result { run.moves(@in_file, pair.from, pair.to) }
+  }
+
+  spans = @spans()
   var found = List<Run>()
-  for corner in corners {
-    for span in spans {
+  for row, start in starts {
+    invariant @has_runs_before(found, starts, row, 0)
+
+    for done, span in spans {
+      invariant @has_runs_before(found, starts, row, @next_position(spans, done))
+
+      spec earlier = found
       found.push(Run {
-        at: corner.at + span.position * cell_size,
-        size: span.count * cell_size,
-        to: corner.to + span.offset * in_block.along(fastest),
-        step: extent.direction() * in_block.along(fastest),
+        at: start.at + span.position * @in_file,
+        size: span.count * @in_file,
+        to: start.to + span.offset * @in_block,
+        step: @extent.direction() * @in_block,
       })
+
+      proof @one_more_run(
+        earlier,
+        found[earlier.size],
+        starts,
+        row,
+        span,
+        @next_position(spans, done + 1),
+      )
     }
   }
 
@@ -55,8 +172,18 @@ pub fn runs(layout: Layout, block: PerAxis<Arc>, order: Order) -> List<Run> {
 
 // The number of bytes from a cell to its neighbor along each axis.
 fn strides(box: PerAxis<Arc>, order: Order, cell_size: Int) -> PerAxis<Int> {
+  claim every level in 0..4 {
+    result.along(order[level]) == cells_from(box, order, level + 1) * cell_size
+  }
+
   var found = per_axis(_ => 0), stride = cell_size
-  for axis in reverse order {
+  for done, axis in reverse order {
+    invariant stride == cells_from(box, order, done) * cell_size
+    invariant every level in done..4 {
+      found.along(order[level]) == cells_from(box, order, level + 1) * cell_size
+    }
+
+    prove offsets.level_of(order, axis) == done
     found.along(axis) = stride
     stride *= box.along(axis).count
   }

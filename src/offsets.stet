@@ -1,0 +1,69 @@
+// What an offset in a file or a slice means. These are the terms that the claims about bytes are
+// written in. None of it runs, and it shares no arithmetic with the code that it judges.
+part proofs/offsets
+
+import ./arcs { Arc }
+import ./axes { Axis, PerAxis }
+import ./layouts { Layout, Order }
+
+// How far a cell is from an array's first one, along each axis.
+pub type Position = PerAxis<Int>
+
+// The number of cells that the axes from `order[level]` on span between them.
+pub spec fn cells_from(box: PerAxis<Arc>, order: Order, level: Int) -> Int {
+  require 0 <= level <= 4
+  decreases 4 - level
+  claim result >= 1
+
+  if level == 4 {
+    1
+  } else {
+    box.along(order[level]).count * cells_from(box, order, level + 1)
+  }
+}
+
+pub spec fn level_of(order: Order, axis: Axis) -> Int {
+  opaque
+
+  claim 0 <= result < 4
+  claim every level in 0..4 { (order[level] == axis) == (level == result) }
+
+  order.find(axis) else 4
+}
+
+// The number of cells from one to its neighbor along an axis.
+pub spec fn stride(box: PerAxis<Arc>, order: Order, axis: Axis) -> Int {
+  cells_from(box, order, level_of(order, axis) + 1)
+}
+
+// How far along an axis cell number `cell` is, in an array that's stored in `order`.
+pub spec fn position(box: PerAxis<Arc>, order: Order, cell: Int, axis: Axis) -> Int {
+  opaque
+
+  require cell >= 0
+  claim 0 <= result < box.along(axis).count
+
+  cell / stride(box, order, axis) % box.along(axis).count
+}
+
+// Whether byte `from` of a file and byte `to` of a box are the same byte of the same grid point.
+pub spec fn is_same_byte(
+  layout: Layout,
+  from: Int,
+  box: PerAxis<Arc>,
+  order: Order,
+  to: Int,
+) -> Bool {
+  opaque
+
+  size = layout.cell.size()
+  0 <= from < cells_from(layout.arcs(), layout.order, 0) * size
+    and 0 <= to < cells_from(box, order, 0) * size
+    and from % size == to % size
+    and every axis: Axis {
+      layout.extents.along(axis).index(position(layout.arcs(), layout.order, from / size, axis))
+        == box.along(axis).index(position(box, order, to / size, axis))
+    }
+}
+
+pub spec data Pair { from: Int, to: Int }

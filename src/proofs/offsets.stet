@@ -1,0 +1,157 @@
+// Numbering an array's cells, and finding a numbered cell's position, undo each other.
+part of offsets
+
+pub spec fn is_inside(box: PerAxis<Arc>, at: Position) -> Bool {
+  every axis: Axis { 0 <= at.along(axis) < box.along(axis).count }
+}
+
+pub spec fn position_of(box: PerAxis<Arc>, order: Order, cell: Int) -> Position {
+  opaque
+
+  require cell >= 0
+  claim every axis: Axis { result.along(axis) == position(box, order, cell, axis) }
+
+  PerAxis {
+    time: position(box, order, cell, :time),
+    depth: position(box, order, cell, :depth),
+    latitude: position(box, order, cell, :latitude),
+    longitude: position(box, order, cell, :longitude),
+  }
+}
+
+// A cell's number, in an array that has only the first `levels` axes.
+pub spec fn number(box: PerAxis<Arc>, order: Order, at: Position, levels: Int) -> Int {
+  require 0 <= levels <= 4
+
+  if levels == 0 { return 0 }
+  axis = order[levels - 1]
+  number(box, order, at, levels - 1) * box.along(axis).count + at.along(axis)
+}
+
+pub proof fn counts_every_cell(box: PerAxis<Arc>, order: Order) {
+  claim cells_from(box, order, 0)
+    == box.time.count * box.depth.count * box.latitude.count * box.longitude.count
+}
+
+proof fn divides_twice(n: Int, a: Int, b: Int) {
+  require n >= 0, a >= 1, b >= 1
+  claim n / (a * b) == n / b / a
+}
+
+pub proof fn number_of_position(box: PerAxis<Arc>, order: Order, cell: Int, levels: Int) {
+  require 0 <= cell < cells_from(box, order, 0), 0 <= levels <= 4
+  claim number(box, order, position_of(box, order, cell), levels)
+    == cell / cells_from(box, order, levels)
+
+  if levels > 0 {
+    number_of_position(box, order, cell, levels - 1)
+    divides_twice(cell, box.along(order[levels - 1]).count, cells_from(box, order, levels))
+    prove level_of(order, order[levels - 1]) == levels - 1
+    prove position(box, order, cell, order[levels - 1])
+      == cell / cells_from(box, order, levels) % box.along(order[levels - 1]).count
+  }
+}
+
+proof fn drops_axes(box: PerAxis<Arc>, order: Order, at: Position, levels: Int) {
+  require is_inside(box, at), 0 <= levels <= 4
+  decreases 4 - levels
+  claim number(box, order, at, levels) >= 0
+  claim number(box, order, at, 4) / cells_from(box, order, levels) == number(box, order, at, levels)
+
+  prove every level in 0..5 { number(box, order, at, level) >= 0 }
+
+  if levels < 4 {
+    drops_axes(box, order, at, levels + 1)
+    divides_twice(
+      number(box, order, at, 4),
+      box.along(order[levels]).count,
+      cells_from(box, order, levels + 1),
+    )
+    index_splits(
+      number(box, order, at, levels),
+      at.along(order[levels]),
+      box.along(order[levels]).count,
+    )
+  }
+}
+
+pub proof fn position_of_number(box: PerAxis<Arc>, order: Order, at: Position) {
+  require is_inside(box, at)
+  claim 0 <= number(box, order, at, 4) < cells_from(box, order, 0)
+  claim every axis: Axis {
+    position(box, order, number(box, order, at, 4), axis) == at.along(axis)
+  }
+
+  drops_axes(box, order, at, 0)
+  drops_axes(box, order, at, 4)
+  prove every axis: Axis {
+    position(box, order, number(box, order, at, 4), axis) == at.along(axis)
+  } by {
+    spec level = level_of(order, axis)
+    drops_axes(box, order, at, level)
+    drops_axes(box, order, at, level + 1)
+    index_splits(number(box, order, at, level), at.along(axis), box.along(axis).count)
+  }
+}
+
+pub spec fn moved(at: Position, axis: Axis, to: Int) -> Position {
+  opaque
+
+  require 0 <= to <= Int.max_value()
+  claim every other: Axis {
+    result.along(other) == if other == axis { to } else { at.along(other) }
+  }
+
+  match axis {
+    :time => Position { ..at, time: to }
+    :depth => Position { ..at, depth: to }
+    :latitude => Position { ..at, latitude: to }
+    :longitude => Position { ..at, longitude: to }
+  }
+}
+
+pub spec fn bytes_along(
+  box: PerAxis<Arc>,
+  order: Order,
+  at: Position,
+  cell_size: Int,
+  axis: Axis,
+) -> Int {
+  opaque
+
+  at.along(axis) * (stride(box, order, axis) * cell_size)
+}
+
+// A cell's offset is the sum of the strides that lead to it, in whatever order they're taken.
+pub proof fn sum_of_strides(
+  box: PerAxis<Arc>,
+  order: Order,
+  at: Position,
+  size: Int,
+  taken: Order,
+) {
+  claim number(box, order, at, 4) * size
+    == bytes_along(box, order, at, size, taken[0])
+      + bytes_along(box, order, at, size, taken[1])
+      + bytes_along(box, order, at, size, taken[2])
+      + bytes_along(box, order, at, size, taken[3])
+
+  prove every level in 0..4 {
+    bytes_along(box, order, at, size, order[level])
+      == number(box, order, at, level + 1) * cells_from(box, order, level + 1) * size
+        - number(box, order, at, level) * cells_from(box, order, level) * size
+  } by {
+    prove level_of(order, order[level]) == level
+  }
+
+  prove number(box, order, at, 4) * size
+    == bytes_along(box, order, at, size, order[0])
+      + bytes_along(box, order, at, size, order[1])
+      + bytes_along(box, order, at, size, order[2])
+      + bytes_along(box, order, at, size, order[3])
+  prove number(box, order, at, 4) * size
+    == bytes_along(box, order, at, size, :time)
+      + bytes_along(box, order, at, size, :depth)
+      + bytes_along(box, order, at, size, :latitude)
+      + bytes_along(box, order, at, size, :longitude)
+}
