@@ -1,8 +1,11 @@
 // Makes a slice's bytes from its files. It works on one block at a time, so its memory doesn't grow
 // with the slice, and a download can begin anywhere.
+part proofs/assembly
+
 import ./arcs { Arc }
-import ./axes { PerAxis }
+import ./axes { Axis, PerAxis }
 import ./layouts { Order }
+import ./offsets { Pair, Position, cells_from, is_same_byte }
 import ./reads { Merging, Run }
 import ./slices { Slice, Source }
 
@@ -25,10 +28,13 @@ pub fn send<E>(
   add: fn([u8]) fails E,
 ) fails E {
   require 0 <= first <= end <= slice.size()
+  claim before block_at(_, _, cell, _) { cell < cells_from(slice.box, slice.order, 0) }
 
   cell_size = slice.grid.cell.size()
   max_cells = min(tuning.max_block_cells, tuning.max_block_bytes / cell_size)
   end_cell = end.ceil_div(cell_size)
+  proof offsets.counts_every_cell(slice.box, slice.order)
+  prove end_cell <= cells_from(slice.box, slice.order, 0)
   var cell = first / cell_size, buffer = List<u8>()
   while cell < end_cell {
     block = block_at(slice.box, slice.order, cell, min(max_cells, end_cell - cell))
@@ -51,14 +57,24 @@ pub fn send<E>(
 // Returns the largest box of up to `max_cells` whose cells are those of `box` from number `cell`
 // on.
 fn block_at(box: PerAxis<Arc>, order: Order, cell: Int, max_cells: Int) -> PerAxis<Arc> {
+  proved require 0 <= cell < cells_from(box, order, 0)
+  claim cells_from(result, order, 0) <= max_cells
+  claim is_stretch_of(result, box, order, cell)
+
+  proof offsets.counts_every_cell(box, order)
   var block = box, stride = arcs.cells_in(box), rest = cell
-  for axis in order {
+  for level, axis in order {
+    invariant stride == cells_from(box, order, level) and rest == cell % stride
+    invariant is_narrowed(block, box, order, cell, level, level)
+
+    proof offsets.next_position(box, order, cell, level)
     arc = box.along(axis)
     stride /= arc.count
     offset = rest / stride
     rest %= stride
     if rest == 0 and stride <= max_cells {
       block.along(axis) = arc.part(offset, min(arc.count - offset, max_cells / stride))
+      proof narrowed_is_stretch(block, box, order, cell, level)
       return block
     }
 
@@ -66,6 +82,18 @@ fn block_at(box: PerAxis<Arc>, order: Order, cell: Int, max_cells: Int) -> PerAx
   }
 
   panic("a step along the last axis is one cell, which always fits")
+}
+
+// The block's cells are the same grid points as the box's from number `first` on.
+spec fn is_stretch_of(block: PerAxis<Arc>, box: PerAxis<Arc>, order: Order, first: Int) -> Bool {
+  opaque
+
+  0 <= first <= cells_from(box, order, 0) - cells_from(block, order, 0)
+    and every cell in 0..cells_from(block, order, 0) {
+      every axis: Axis {
+        offsets.point(block, order, cell, axis) == offsets.point(box, order, first + cell, axis)
+      }
+    }
 }
 
 // Reads one file's runs, and puts their cells in the block.

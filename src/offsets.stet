@@ -46,6 +46,13 @@ pub spec fn position(box: PerAxis<Arc>, order: Order, cell: Int, axis: Axis) -> 
   cell / stride(box, order, axis) % box.along(axis).count
 }
 
+// The index of that cell's point on the grid's axis.
+pub spec fn point(box: PerAxis<Arc>, order: Order, cell: Int, axis: Axis) -> Int {
+  require cell >= 0
+
+  box.along(axis).index(position(box, order, cell, axis))
+}
+
 // Whether byte `from` of a file and byte `to` of a box are the same byte of the same grid point.
 pub spec fn is_same_byte(
   layout: Layout,
@@ -62,8 +69,9 @@ pub spec fn is_same_byte(
     and from % size == to % size
     and every axis: Axis {
       layout.extents.along(axis).index(position(layout.arcs(), layout.order, from / size, axis))
-        == box.along(axis).index(position(box, order, to / size, axis))
+        == point(box, order, to / size, axis)
     }
 }
 
+// Any two offsets, for a claim to range over. A plain Int would stop at 64 bits.
 pub spec data Pair { from: Int, to: Int }

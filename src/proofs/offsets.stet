@@ -155,3 +155,48 @@ pub proof fn sum_of_strides(
       + bytes_along(box, order, at, size, :latitude)
       + bytes_along(box, order, at, size, :longitude)
 }
+
+// A position can also be found from what's left of the cell's number after the slower axes.
+pub proof fn next_position(box: PerAxis<Arc>, order: Order, cell: Int, level: Int) {
+  require cell >= 0, 0 <= level < 4
+
+  spec outer = cells_from(box, order, level)
+  spec inner = cells_from(box, order, level + 1)
+  spec count = box.along(order[level]).count
+  claim level_of(order, order[level]) == level
+  claim outer / count == inner
+  claim cell % outer / inner == position(box, order, cell, order[level])
+  claim cell % outer % inner == cell % inner
+
+  prove level_of(order, order[level]) == level
+  spec offset = cell / inner % count
+  mul_monotonic(offset + 1, count, inner)
+  prove cell == cell / inner / count * outer + offset * inner + cell % inner
+  division_is_unique(cell, outer, cell / inner / count, offset * inner + cell % inner)
+  index_splits(offset, cell % inner, inner)
+}
+
+pub proof fn starts_a_row(box: PerAxis<Arc>, order: Order, cell: Int, level: Int) {
+  require cell >= 0, 0 <= level <= 4, cell % cells_from(box, order, level) == 0
+  decreases 4 - level
+  claim every i in level..4 { position(box, order, cell, order[i]) == 0 }
+
+  if level < 4 {
+    next_position(box, order, cell, level)
+    starts_a_row(box, order, cell, level + 1)
+  }
+}
+
+pub spec fn added(a: Position, b: Position) -> Position {
+  opaque
+
+  require every axis: Axis { 0 <= a.along(axis) + b.along(axis) <= Int.max_value() }
+  claim every axis: Axis { result.along(axis) == a.along(axis) + b.along(axis) }
+
+  Position {
+    time: a.time + b.time,
+    depth: a.depth + b.depth,
+    latitude: a.latitude + b.latitude,
+    longitude: a.longitude + b.longitude,
+  }
+}

@@ -1,0 +1,102 @@
+// Why a block is a stretch of its slice.
+part of assembly
+
+// Along the first `levels` axes, the block begins at the box's cell number `cell`, and along the
+// first `thin` of them it has only that point. Along the others it's the whole box.
+spec fn is_narrowed(
+  block: PerAxis<Arc>,
+  box: PerAxis<Arc>,
+  order: Order,
+  cell: Int,
+  thin: Int,
+  levels: Int,
+) -> Bool {
+  require cell >= 0
+
+  every axis: Axis {
+    (inner, outer) = (block.along(axis), box.along(axis))
+    offset = offsets.position(box, order, cell, axis)
+    if offsets.level_of(order, axis) >= levels {
+      inner == outer
+    } else {
+      inner.ring == outer.ring
+        and inner.first == outer.index(offset)
+        and offset + inner.count <= outer.count
+        and (offsets.level_of(order, axis) >= thin or inner.count == 1)
+    }
+  }
+}
+
+proof fn narrowed_is_stretch(
+  block: PerAxis<Arc>,
+  box: PerAxis<Arc>,
+  order: Order,
+  first: Int,
+  level: Int,
+) {
+  require 0 <= first < cells_from(box, order, 0), 0 <= level < 4
+  require is_narrowed(block, box, order, first, level, level + 1)
+  require first % cells_from(box, order, level + 1) == 0
+  claim cells_from(block, order, 0)
+    == block.along(order[level]).count * cells_from(box, order, level + 1)
+  claim is_stretch_of(block, box, order, first)
+
+  prove every i in 0..4 { offsets.level_of(order, order[i]) == i }
+  prove every i in 0..level { block.along(order[i]).count == 1 }
+  prove every i in level + 1..4 { block.along(order[i]) == box.along(order[i]) }
+  prove cells_from(block, order, level + 1) == cells_from(box, order, level + 1) by { cases level }
+  prove every i in 0..level + 1 { cells_from(block, order, i) == cells_from(block, order, 0) }
+
+  offsets.starts_a_row(box, order, first, level + 1)
+  narrowed_cell(block, box, order, first, level, cells_from(block, order, 0) - 1)
+  prove every cell in 0..cells_from(block, order, 0) {
+    every axis: Axis {
+      offsets.point(block, order, cell, axis) == offsets.point(box, order, first + cell, axis)
+    }
+  } by {
+    narrowed_cell(block, box, order, first, level, cell)
+  }
+}
+
+// A cell's position in the box is the block's own, plus the cell's position in the block.
+proof fn narrowed_cell(
+  block: PerAxis<Arc>,
+  box: PerAxis<Arc>,
+  order: Order,
+  first: Int,
+  level: Int,
+  cell: Int,
+) {
+  require 0 <= first < cells_from(box, order, 0),
+    0 <= level < 4,
+    0 <= cell < cells_from(block, order, 0)
+  require is_narrowed(block, box, order, first, level, level + 1)
+  require every i in level + 1..4 { offsets.position(box, order, first, order[i]) == 0 }
+  claim first + cell < cells_from(box, order, 0)
+  claim every axis: Axis {
+    offsets.point(block, order, cell, axis) == offsets.point(box, order, first + cell, axis)
+  }
+
+  spec corner = offsets.position_of(box, order, first)
+  spec inner = offsets.position_of(block, order, cell)
+  prove offsets.is_inside(box, corner) and offsets.is_inside(block, inner)
+  spec outer = offsets.added(corner, inner)
+  prove every axis: Axis { order[offsets.level_of(order, axis)] == axis }
+  prove every axis: Axis {
+    0 <= outer.along(axis) < box.along(axis).count
+      and block.along(axis).index(inner.along(axis)) == box.along(axis).index(outer.along(axis))
+  }
+
+  prove every i in 0..4 { offsets.level_of(order, order[i]) == i }
+  prove every i in 0..level { inner.along(order[i]) == 0 }
+  prove every i in level + 1..4 { block.along(order[i]) == box.along(order[i]) }
+  prove every i in 0..level + 1 { offsets.number(block, order, inner, i) == 0 }
+  prove every i in 0..5 {
+    offsets.number(box, order, outer, i)
+      == offsets.number(box, order, corner, i) + offsets.number(block, order, inner, i)
+  }
+
+  offsets.number_of_position(box, order, first, 4)
+  offsets.number_of_position(block, order, cell, 4)
+  offsets.position_of_number(box, order, outer)
+}
