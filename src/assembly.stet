@@ -42,9 +42,7 @@ pub fn send<E>(
     for source in slice.sources {
       if not source.file.layout.meets(block) { continue }
       runs = reads.runs(source.file.layout, block, slice.order)
-      fetch(runs, tuning.merging, cell_size, edit buffer, edit bytes, (at, into) => {
-        read_at(source, at, edit into)
-      })
+      fetch(source, runs, tuning.merging, cell_size, edit buffer, edit bytes, read_at)
     }
 
     // A range may begin or end inside a cell.
@@ -98,20 +96,31 @@ spec fn is_stretch_of(block: PerAxis<Arc>, box: PerAxis<Arc>, order: Order, firs
 
 // Reads one file's runs, and puts their cells in the block.
 fn fetch<E>(
+  source: Source,
   runs: [Run],
   merging: Merging,
   cell_size: Int,
   edit buffer: List<u8>,
   edit block: [u8],
-  read_at: fn(Int, edit [u8]) fails E,
+  read_at: fn(Source, Int, edit [u8]) fails E,
 ) fails E {
+  proved require cell_size >= 1 and reads.are_rising(runs)
+  proved require every run in runs { run.size % cell_size == 0 }
+  claim if succeeds { has_fetched(source, runs, cell_size, old block, block) }
+
   var done = 0
   while done < runs.size {
+    invariant 0 <= done <= runs.size
+      and has_fetched(source, runs[..done], cell_size, old block, block)
+
     count = merging.count(runs[done..])
     (start, end) = (runs[done].at, runs[done + count - 1].end())
     buffer.grow_to(end - start, 0)
-    read_at(start, edit buffer[..end - start])
-    for run in runs[done..done + count] {
+    read_part(source, start, edit buffer[..end - start], read_at)
+    prove every from in start..end { was_read(source, from, buffer[from - start]) }
+    for i, run in runs[done..done + count] {
+      invariant has_fetched(source, runs[..done + i], cell_size, old block, block)
+
       scatter(buffer[run.at - start..run.end() - start], run, cell_size, edit block)
     }
 
@@ -119,10 +128,49 @@ fn fetch<E>(
   }
 }
 
+// Wherever the runs lead, the block now has a byte that was read for that place. The rest of it is
+// as it was.
+spec fn has_fetched(source: Source, runs: [Run], cell_size: Int, was: [u8], now: [u8]) -> Bool {
+  now.size == was.size and every to in 0..now.size {
+    (now[to] == was[to] and every run in runs { not run.fills(cell_size, to) }) or any run in runs {
+      any from in run.at..run.at + run.size {
+        run.moves(cell_size, from, to) and was_read(source, from, now[to])
+      }
+    }
+  }
+}
+
 fn scatter(cells: [u8], run: Run, cell_size: Int, edit block: [u8]) {
-  if run.step == cell_size { return block[run.to..run.to + cells.size].copy_from(cells) }
+  proved require cell_size >= 1 and cells.size == run.size and run.size % cell_size == 0
+  claim has_scattered(cells, run, cell_size, old block, block)
+
+  if run.step == cell_size {
+    block[run.to..run.to + cells.size].copy_from(cells)
+    proof copies_all_cells(cells, run, cell_size, old block, block)
+    return
+  }
+
   for i in 0..cells.size / cell_size {
+    invariant has_scattered(cells[..i * cell_size], run, cell_size, old block, block)
+
+    spec was = block
     to = run.to + i * run.step
     block[to..to + cell_size].copy_from(cells[i * cell_size..(i + 1) * cell_size])
+    proof copies_next_cell(cells, run, cell_size, i, old block, was, block)
   }
+}
+
+// A claim can't name a parameter's calls, so every read goes through here.
+fn read_part<E>(
+  source: Source,
+  at: Int,
+  edit into: [u8],
+  read_at: fn(Source, Int, edit [u8]) fails E,
+) fails E {
+  read_at(source, at, edit into)
+}
+
+// Whether a read has found this byte at offset `from` of a source.
+spec fn was_read(source: Source, from: Int, byte: u8) -> Bool {
+  any read_part(which, at, bytes, _) returned _ { which == source and bytes.get(from - at) == byte }
 }

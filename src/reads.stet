@@ -21,6 +21,10 @@ pub spec fn Run.moves(self, cell_size: Int, from: Int, to: Int) -> Bool {
     and to == @to + (from - @at) / cell_size * @step + (from - @at) % cell_size
 }
 
+pub spec fn Run.fills(self, cell_size: Int, to: Int) -> Bool {
+  any from in @at..@at + @size { @moves(cell_size, from, to) }
+}
+
 // No run is empty, and each one ends before any later one begins.
 pub spec fn are_rising(found: [Run]) -> Bool {
   every j in 0..found.size {
@@ -199,8 +203,10 @@ pub data Merging { max_gap: Size, max_size: Size }
 // to the last one's end.
 pub fn Merging.count(self, rest: [Run]) -> Int {
   require not rest.is_empty()
+  proved require are_rising(rest)
   claim 1 <= result <= rest.size
-  claim every i in 1..result { rest[i].at - rest[i - 1].end() <= @max_gap }
+  claim every run in rest[..result] { rest[0].at <= run.at and run.end() <= rest[result - 1].end() }
+  claim every i in 1..result { 0 <= rest[i].at - rest[i - 1].end() <= @max_gap }
   claim result == 1 or rest[result - 1].end() - rest[0].at <= @max_size
 
   // It stops only where it has to.

@@ -25,7 +25,7 @@ pub data Slice {
   box: PerAxis<Arc>,
   order: Order,
   sources: List<Source>,
-}
+} where every source in sources { source.file.layout.is_shaped_for(grid) }
 
 pub fn latest(state: State, dataset: Str, query: Query) -> Slice {
   as_of(state, dataset, query, state.last_version)

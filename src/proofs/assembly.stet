@@ -100,3 +100,63 @@ proof fn narrowed_cell(
   offsets.number_of_position(block, order, cell, 4)
   offsets.position_of_number(box, order, outer)
 }
+
+// `cells` begins the run. Each of its bytes is now in its place, and nothing else has changed.
+spec fn has_scattered(cells: [u8], run: Run, cell_size: Int, was: [u8], now: [u8]) -> Bool {
+  now.size == was.size and every to in 0..now.size {
+    (now[to] == was[to]
+        and every from in run.at..run.at + cells.size { not run.moves(cell_size, from, to) })
+      or any from in run.at..run.at + cells.size {
+        run.moves(cell_size, from, to) and now[to] == cells[from - run.at]
+      }
+  }
+}
+
+spec fn is_copied(bytes: [u8], at: Int, was: [u8], now: [u8]) -> Bool {
+  now.size == was.size and every i in 0..now.size {
+    now[i] == if at <= i < at + bytes.size { bytes[i - at] } else { was[i] }
+  }
+}
+
+proof fn copies_all_cells(cells: [u8], run: Run, cell_size: Int, was: [u8], now: [u8]) {
+  require cell_size >= 1,
+    run.step == cell_size,
+    cells.size == run.size,
+    is_copied(cells, run.to, was, now)
+  claim has_scattered(cells, run, cell_size, was, now)
+
+  prove every to in run.to..run.to + cells.size { run.moves(cell_size, run.at + to - run.to, to) }
+}
+
+proof fn copies_next_cell(
+  cells: [u8],
+  run: Run,
+  size: Int,
+  i: Int,
+  first: [u8],
+  was: [u8],
+  now: [u8],
+) {
+  require size >= 1, i >= 0, (i + 1) * size <= cells.size, cells.size == run.size
+  require has_scattered(cells[..i * size], run, size, first, was)
+  require is_copied(cells[i * size..(i + 1) * size], run.to + i * run.step, was, now)
+  claim has_scattered(cells[..(i + 1) * size], run, size, first, now)
+
+  spec source = run.at + i * size
+  spec target = run.to + i * run.step
+  prove every from in source..source + size {
+    every to in 0..now.size { run.moves(size, from, to) == (to - target == from - source) }
+  } by {
+    index_splits(i, from - source, size)
+  }
+
+  prove every to in 0..now.size {
+    if target <= to < target + size {
+      any from in source..source + size {
+        run.moves(size, from, to) and now[to] == cells[from - run.at]
+      }
+    }
+  } by {
+    prove run.moves(size, source + to - target, to)
+  }
+}
