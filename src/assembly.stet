@@ -28,28 +28,112 @@ pub fn send<E>(
   add: fn([u8]) fails E,
 ) fails E {
   require 0 <= first <= end <= slice.size()
-  claim before block_at(_, _, cell, _) { cell < cells_from(slice.box, slice.order, 0) }
+
+  // It sends the range from start to end, with nothing skipped or repeated.
+  claim before send_part(at, bytes, _) { has_sent_up_to(first, at) and at + bytes.size <= end }
+  claim if succeeds { has_sent_up_to(first, end) }
+
+  // Each byte is right for its offset in the slice, whatever the range is.
+  claim before send_part(at, bytes, _) {
+    every i in 0..bytes.size { is_right(slice, slice.box, at + i, bytes[i]) }
+  }
 
   cell_size = slice.grid.cell.size()
   max_cells = min(tuning.max_block_cells, tuning.max_block_bytes / cell_size)
   end_cell = end.ceil_div(cell_size)
   proof offsets.counts_every_cell(slice.box, slice.order)
   prove end_cell <= cells_from(slice.box, slice.order, 0)
-  var cell = first / cell_size, buffer = List<u8>()
+  var cell = first / cell_size, next = first, buffer = List<u8>()
   while cell < end_cell {
+    invariant first / cell_size <= cell <= end_cell
+    invariant has_sent_up_to(first, next)
+    invariant next == min(max(first, cell * cell_size), end)
+
     block = block_at(slice.box, slice.order, cell, min(max_cells, end_cell - cell))
-    var bytes = slice.grid.cell.fill.repeat(arcs.cells_in(block))
-    for source in slice.sources {
-      if not source.file.layout.meets(block) { continue }
-      runs = reads.runs(source.file.layout, block, slice.order)
-      fetch(source, runs, tuning.merging, cell_size, edit buffer, edit bytes, read_at)
-    }
+    proof offsets.counts_every_cell(block, slice.order)
+    prove cell * cell_size < end by { mul_monotonic(cell + 1, end_cell, cell_size) }
+    bytes = assemble(slice, block, tuning.merging, edit buffer, read_at)
 
     // A range may begin or end inside a cell.
     start = cell * cell_size
-    add(bytes[max(first - start, 0)..min(end - start, bytes.size)])
+    prove start < end and first < start + bytes.size by {
+      mul_monotonic(cell + 1, end_cell, cell_size)
+      quotient_bound(first, cell_size, cell + cells_from(block, slice.order, 0))
+    }
+
+    prove every to in 0..bytes.size { is_right(slice, slice.box, start + to, bytes[to]) } by {
+      stretch_has_same_bytes(slice, block, cell, to)
+      prove is_right(slice, block, to, bytes[to])
+    }
+
+    next = send_part(next, bytes[next - start..min(end - start, bytes.size)], add)
     cell += arcs.cells_in(block)
   }
+}
+
+// The byte at offset `to` of a box was read from where a file stores that byte of that grid point,
+// or else no file has the point, and it's the fill value's.
+spec fn is_right(slice: Slice, box: PerAxis<Arc>, to: Int, byte: u8) -> Bool {
+  fill = slice.grid.cell.fill
+  (any source in slice.sources { has_given(source, box, slice.order, to, byte) })
+    or (fill.get(to % fill.size) == byte and none_holds(slice.sources, box, slice.order, to))
+}
+
+spec fn has_given(source: Source, box: PerAxis<Arc>, order: Order, to: Int, byte: u8) -> Bool {
+  any from in 0..offsets.bytes_in(source.file.layout) {
+    is_same_byte(source.file.layout, from, box, order, to) and was_read(source, from, byte)
+  }
+}
+
+spec fn none_holds(sources: [Source], box: PerAxis<Arc>, order: Order, to: Int) -> Bool {
+  every source in sources { not offsets.holds(source.file.layout, box, order, to) }
+}
+
+// Returns all of a block's bytes.
+fn assemble<E>(
+  slice: Slice,
+  block: PerAxis<Arc>,
+  merging: Merging,
+  edit buffer: List<u8>,
+  read_at: fn(Source, Int, edit [u8]) fails E,
+) -> List<u8> fails E {
+  claim if succeeds {
+    result.size == cells_from(block, slice.order, 0) * slice.grid.cell.size()
+  }
+
+  claim if succeeds {
+    every to in 0..result.size { is_right(slice, block, to, result[to]) }
+  }
+
+  fill = slice.grid.cell.fill
+  proof offsets.counts_every_cell(block, slice.order)
+  var bytes = fill.repeat(arcs.cells_in(block))
+  proof repeats_its_bytes(fill, cells_from(block, slice.order, 0))
+  for done, source in slice.sources {
+    invariant bytes.size == cells_from(block, slice.order, 0) * fill.size
+    invariant every to in 0..bytes.size {
+      (any earlier in slice.sources { has_given(earlier, block, slice.order, to, bytes[to]) })
+        or (bytes[to] == fill[to % fill.size]
+          and none_holds(slice.sources[..done], block, slice.order, to))
+    }
+
+    if not source.file.layout.meets(block) {
+      proof offsets.holds_nothing(source.file.layout, block, slice.order)
+      continue
+    }
+
+    runs = reads.runs(source.file.layout, block, slice.order)
+    spec was = bytes
+    fetch(source, runs, merging, fill.size, edit buffer, edit bytes, read_at)
+    prove every to in 0..bytes.size {
+      has_given(source, block, slice.order, to, bytes[to])
+        or (bytes[to] == was[to] and not offsets.holds(source.file.layout, block, slice.order, to))
+    } by {
+      runs_lead_to(source.file.layout, block, slice.order, runs, to)
+    }
+  }
+
+  bytes
 }
 
 // Returns the largest box of up to `max_cells` whose cells are those of `box` from number `cell`
@@ -173,4 +257,16 @@ fn read_part<E>(
 // Whether a read has found this byte at offset `from` of a source.
 spec fn was_read(source: Source, from: Int, byte: u8) -> Bool {
   any read_part(which, at, bytes, _) returned _ { which == source and bytes.get(from - at) == byte }
+}
+
+// All that's sent goes through here, for the same reason. Returns the offset that comes next.
+fn send_part<E>(at: Int, bytes: [u8], add: fn([u8]) fails E) -> Int fails E {
+  claim if succeeds { result == at + bytes.size }
+
+  add(bytes)
+  at + bytes.size
+}
+
+spec fn has_sent_up_to(first: Int, next: Int) -> Bool {
+  (not send_part called and next == first) or last send_part returned next
 }

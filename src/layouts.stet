@@ -126,7 +126,11 @@ pub fn Layout.is_shaped_for(self, grid: Grid) -> Bool {
 // The number of bytes in the file.
 pub fn Layout.size(self) -> Int { arcs.cells_in(@arcs()) * @cell.size() }
 
-pub fn Layout.arcs(self) -> PerAxis<Arc> { per_axis(axis => @extents.along(axis).arc) }
+pub fn Layout.arcs(self) -> PerAxis<Arc> {
+  claim every axis: Axis { result.along(axis) == @extents.along(axis).arc }
+
+  per_axis(axis => @extents.along(axis).arc)
+}
 
 // Whether the file has any cell in a box of the same grid.
 pub fn Layout.meets(self, box: PerAxis<Arc>) -> Bool {
@@ -150,7 +154,7 @@ pub fn Layout.meets(self, box: PerAxis<Arc>) -> Bool {
     and @extents.longitude.arc.meets(box.longitude)
 }
 
-spec fn has_cell(box: PerAxis<Arc>, cell: PerAxis<Int>) -> Bool {
+pub spec fn has_cell(box: PerAxis<Arc>, cell: PerAxis<Int>) -> Bool {
   box.time.has(cell.time)
     and box.depth.has(cell.depth)
     and box.latitude.has(cell.latitude)

@@ -53,6 +53,10 @@ pub spec fn point(box: PerAxis<Arc>, order: Order, cell: Int, axis: Axis) -> Int
   box.along(axis).index(position(box, order, cell, axis))
 }
 
+pub spec fn bytes_in(layout: Layout) -> Int {
+  cells_from(layout.arcs(), layout.order, 0) * layout.cell.size()
+}
+
 // Whether byte `from` of a file and byte `to` of a box are the same byte of the same grid point.
 pub spec fn is_same_byte(
   layout: Layout,
@@ -64,7 +68,7 @@ pub spec fn is_same_byte(
   opaque
 
   size = layout.cell.size()
-  0 <= from < cells_from(layout.arcs(), layout.order, 0) * size
+  0 <= from < bytes_in(layout)
     and 0 <= to < cells_from(box, order, 0) * size
     and from % size == to % size
     and every axis: Axis {
@@ -73,5 +77,39 @@ pub spec fn is_same_byte(
     }
 }
 
+// Whether a file has the grid point that byte `to` of a box belongs to.
+pub spec fn holds(layout: Layout, box: PerAxis<Arc>, order: Order, to: Int) -> Bool {
+  any from in 0..bytes_in(layout) { is_same_byte(layout, from, box, order, to) }
+}
+
 // Any two offsets, for a claim to range over. A plain Int would stop at 64 bits.
 pub spec data Pair { from: Int, to: Int }
+
+// A byte of a box can come from only one offset of a file, and from two files only if they overlap.
+// So what it has to be is settled by its offset, and not by the range that it's sent in.
+pub proof fn has_one_origin(
+  a: Layout,
+  b: Layout,
+  from_a: Int,
+  from_b: Int,
+  box: PerAxis<Arc>,
+  order: Order,
+  to: Int,
+) {
+  require a.cell == b.cell
+  require is_same_byte(a, from_a, box, order, to), is_same_byte(b, from_b, box, order, to)
+  claim any cell: PerAxis<Int> {
+    layouts.has_cell(a.arcs(), cell) and layouts.has_cell(b.arcs(), cell)
+  }
+
+  claim if a == b { from_a == from_b }
+
+  shares_a_cell(a, box, order, to)
+  shares_a_cell(b, box, order, to)
+  if a == b {
+    spec size = a.cell.size()
+    quotient_bound(from_a, size, cells_from(a.arcs(), a.order, 0))
+    quotient_bound(from_b, size, cells_from(a.arcs(), a.order, 0))
+    same_position_is_same_cell(a.arcs(), a.order, from_a / size, from_b / size)
+  }
+}

@@ -160,3 +160,75 @@ proof fn copies_next_cell(
     prove run.moves(size, source + to - target, to)
   }
 }
+
+proof fn runs_lead_to(
+  layout: layouts.Layout,
+  block: PerAxis<Arc>,
+  order: Order,
+  runs: [Run],
+  to: Int,
+) {
+  require every pair: Pair {
+    is_same_byte(layout, pair.from, block, order, pair.to)
+      == any run in runs { run.moves(layout.cell.size(), pair.from, pair.to) }
+  }
+
+  claim every run in runs {
+    every from in run.at..run.at + run.size {
+      if run.moves(layout.cell.size(), from, to) {
+        from < offsets.bytes_in(layout) and is_same_byte(layout, from, block, order, to)
+      }
+    }
+  } by {
+    spec pair = Pair { from, to }
+    prove is_same_byte(layout, pair.from, block, order, pair.to)
+  }
+
+  claim every from in 0..offsets.bytes_in(layout) {
+    if is_same_byte(layout, from, block, order, to) {
+      any run in runs { run.fills(layout.cell.size(), to) }
+    }
+  } by {
+    spec pair = Pair { from, to }
+    prove any run in runs { run.moves(layout.cell.size(), pair.from, pair.to) }
+  }
+}
+
+proof fn stretch_has_same_bytes(slice: Slice, block: PerAxis<Arc>, first: Int, to: Int) {
+  spec size = slice.grid.cell.size()
+
+  require is_stretch_of(block, slice.box, slice.order, first),
+    0 <= to < cells_from(block, slice.order, 0) * size
+
+  claim (first * size + to) % size == to % size
+  claim every source in slice.sources {
+    every from in 0..offsets.bytes_in(source.file.layout) {
+      is_same_byte(source.file.layout, from, block, slice.order, to)
+        == is_same_byte(source.file.layout, from, slice.box, slice.order, first * size + to)
+    }
+  }
+
+  division_is_unique(first * size + to, size, first + to / size, to % size)
+  quotient_bound(to, size, cells_from(block, slice.order, 0))
+  quotient_bound(first * size + to, size, cells_from(slice.box, slice.order, 0))
+  prove every source in slice.sources { source.file.layout.cell.size() == size }
+  prove every axis: Axis {
+    offsets.point(block, slice.order, to / size, axis)
+      == offsets.point(slice.box, slice.order, (first * size + to) / size, axis)
+  }
+}
+
+proof fn repeats_its_bytes(fill: [u8], count: Int) {
+  require fill.size >= 1, count >= 0
+  claim fill.repeat(count).size == count * fill.size
+  claim every i in 0..count * fill.size { fill.repeat(count)[i] == fill[i % fill.size] }
+
+  if count > 0 {
+    repeats_its_bytes(fill, count - 1)
+    prove every i in (count - 1) * fill.size..count * fill.size {
+      i % fill.size == i - (count - 1) * fill.size
+    } by {
+      division_is_unique(i, fill.size, count - 1, i - (count - 1) * fill.size)
+    }
+  }
+}

@@ -200,3 +200,56 @@ pub spec fn added(a: Position, b: Position) -> Position {
     longitude: a.longitude + b.longitude,
   }
 }
+
+pub spec fn points_of(box: PerAxis<Arc>, order: Order, cell: Int) -> PerAxis<Int> {
+  opaque
+
+  require cell >= 0
+  claim every axis: Axis { result.along(axis) == point(box, order, cell, axis) }
+
+  PerAxis {
+    time: point(box, order, cell, :time),
+    depth: point(box, order, cell, :depth),
+    latitude: point(box, order, cell, :latitude),
+    longitude: point(box, order, cell, :longitude),
+  }
+}
+
+pub proof fn shares_a_cell(layout: Layout, box: PerAxis<Arc>, order: Order, to: Int) {
+  require to >= 0, holds(layout, box, order, to)
+
+  spec cell = points_of(box, order, to / layout.cell.size())
+  claim layouts.has_cell(layout.arcs(), cell) and layouts.has_cell(box, cell)
+
+  prove every axis: Axis {
+    layout.extents.along(axis).arc.has(cell.along(axis)) and box.along(axis).has(cell.along(axis))
+  }
+}
+
+pub proof fn holds_nothing(layout: Layout, box: PerAxis<Arc>, order: Order) {
+  require every cell: PerAxis<Int> {
+    not (layouts.has_cell(layout.arcs(), cell) and layouts.has_cell(box, cell))
+  }
+
+  claim every to in 0..cells_from(box, order, 0) * layout.cell.size() {
+    not holds(layout, box, order, to)
+  } by {
+    if holds(layout, box, order, to) { shares_a_cell(layout, box, order, to) }
+  }
+}
+
+proof fn same_position_is_same_cell(box: PerAxis<Arc>, order: Order, a: Int, b: Int) {
+  require 0 <= a < cells_from(box, order, 0), 0 <= b < cells_from(box, order, 0)
+  require every axis: Axis {
+    position(box, order, a, axis) == position(box, order, b, axis)
+  }
+
+  claim a == b
+
+  number_of_position(box, order, a, 4)
+  number_of_position(box, order, b, 4)
+  prove every i in 0..5 {
+    number(box, order, position_of(box, order, a), i)
+      == number(box, order, position_of(box, order, b), i)
+  }
+}
