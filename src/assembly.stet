@@ -4,7 +4,7 @@ part proofs/assembly
 
 import ./arcs { Arc }
 import ./axes { Axis, PerAxis }
-import ./layouts { Order }
+import ./layouts { Layout, Order }
 import ./offsets { Pair, Position, cells_from, is_same_byte }
 import ./reads { Merging, Run }
 import ./slices { Slice, Source }
@@ -38,6 +38,14 @@ pub fn send<E>(
     every i in 0..bytes.size { is_right(slice, slice.box, at + i, bytes[i]) }
   }
 
+  // It reads only the cells that the range touches, and the short gaps that lead up to them.
+  claim before read_part(source, at, into, _) {
+    size = slice.grid.cell.size()
+    every from in at..at + into.size {
+      is_needed(source.file.layout, from, tuning.merging, slice, first / size, end.ceil_div(size))
+    }
+  }
+
   cell_size = slice.grid.cell.size()
   max_cells = min(tuning.max_block_cells, tuning.max_block_bytes / cell_size)
   end_cell = end.ceil_div(cell_size)
@@ -52,6 +60,7 @@ pub fn send<E>(
     block = block_at(slice.box, slice.order, cell, min(max_cells, end_cell - cell))
     proof offsets.counts_every_cell(block, slice.order)
     prove cell * cell_size < end by { mul_monotonic(cell + 1, end_cell, cell_size) }
+    proof stretch_is_needed(slice, block, cell, tuning.merging, first / cell_size, end_cell)
     bytes = assemble(slice, block, tuning.merging, edit buffer, read_at)
 
     // A range may begin or end inside a cell.
@@ -89,6 +98,33 @@ spec fn none_holds(sources: [Source], box: PerAxis<Arc>, order: Order, to: Int) 
   every source in sources { not offsets.holds(source.file.layout, box, order, to) }
 }
 
+// Whether a file's byte may be read for the slice's cells from number `low` up to `high`.
+spec fn is_needed(
+  layout: Layout,
+  from: Int,
+  merging: Merging,
+  slice: Slice,
+  low: Int,
+  high: Int,
+) -> Bool {
+  opaque
+
+  size = slice.grid.cell.size()
+  any to in low * size..high * size { is_near(layout, from, merging, slice.box, slice.order, to) }
+}
+
+// Whether byte `to` of a box is stored at offset `from`, or no more than the allowed gap after it.
+spec fn is_near(
+  layout: Layout,
+  from: Int,
+  merging: Merging,
+  box: PerAxis<Arc>,
+  order: Order,
+  to: Int,
+) -> Bool {
+  any stored in from..from + merging.max_gap + 1 { is_same_byte(layout, stored, box, order, to) }
+}
+
 // Returns all of a block's bytes.
 fn assemble<E>(
   slice: Slice,
@@ -97,6 +133,14 @@ fn assemble<E>(
   edit buffer: List<u8>,
   read_at: fn(Source, Int, edit [u8]) fails E,
 ) -> List<u8> fails E {
+  claim before read_part(source, at, into, _) {
+    at >= 0 and slice.sources.has(source) and every from in at..at + into.size {
+      any to in 0..cells_from(block, slice.order, 0) * slice.grid.cell.size() {
+        is_near(source.file.layout, from, merging, block, slice.order, to)
+      }
+    }
+  }
+
   claim if succeeds {
     result.size == cells_from(block, slice.order, 0) * slice.grid.cell.size()
   }
@@ -123,6 +167,7 @@ fn assemble<E>(
     }
 
     runs = reads.runs(source.file.layout, block, slice.order)
+    proof reads_stay_near(source.file.layout, block, slice.order, runs, merging)
     spec was = bytes
     fetch(source, runs, merging, fill.size, edit buffer, edit bytes, read_at)
     prove every to in 0..bytes.size {
@@ -191,6 +236,11 @@ fn fetch<E>(
   proved require cell_size >= 1 and reads.are_rising(runs)
   proved require every run in runs { run.size % cell_size == 0 }
   claim if succeeds { has_fetched(source, runs, cell_size, old block, block) }
+  claim before read_part(which, at, into, _) {
+    which == source
+      and at >= 0
+      and every from in at..at + into.size { merging.may_read(runs, from) }
+  }
 
   var done = 0
   while done < runs.size {

@@ -199,6 +199,10 @@ fn strides(box: PerAxis<Arc>, order: Order, cell_size: Int) -> PerAxis<Int> {
 // make it longer than `max_size`.
 pub data Merging { max_gap: Size, max_size: Size }
 
+pub spec fn Merging.may_read(self, wanted: [Run], from: Int) -> Bool {
+  any run in wanted { run.at - @max_gap <= from < run.at + run.size }
+}
+
 // Returns how many runs from the front to fetch in one read, which goes from the first one's start
 // to the last one's end.
 pub fn Merging.count(self, rest: [Run]) -> Int {
@@ -207,6 +211,7 @@ pub fn Merging.count(self, rest: [Run]) -> Int {
   claim 1 <= result <= rest.size
   claim every run in rest[..result] { rest[0].at <= run.at and run.end() <= rest[result - 1].end() }
   claim every i in 1..result { 0 <= rest[i].at - rest[i - 1].end() <= @max_gap }
+  claim every from in rest[0].at..rest[result - 1].end() { @may_read(rest, from) }
   claim result == 1 or rest[result - 1].end() - rest[0].at <= @max_size
 
   // It stops only where it has to.

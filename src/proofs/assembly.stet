@@ -161,13 +161,7 @@ proof fn copies_next_cell(
   }
 }
 
-proof fn runs_lead_to(
-  layout: layouts.Layout,
-  block: PerAxis<Arc>,
-  order: Order,
-  runs: [Run],
-  to: Int,
-) {
+proof fn runs_lead_to(layout: Layout, block: PerAxis<Arc>, order: Order, runs: [Run], to: Int) {
   require every pair: Pair {
     is_same_byte(layout, pair.from, block, order, pair.to)
       == any run in runs { run.moves(layout.cell.size(), pair.from, pair.to) }
@@ -230,5 +224,65 @@ proof fn repeats_its_bytes(fill: [u8], count: Int) {
     } by {
       division_is_unique(i, fill.size, count - 1, i - (count - 1) * fill.size)
     }
+  }
+}
+
+proof fn reads_stay_near(
+  layout: Layout,
+  block: PerAxis<Arc>,
+  order: Order,
+  runs: [Run],
+  merging: Merging,
+) {
+  spec size = layout.cell.size()
+
+  require reads.are_rising(runs)
+  require every pair: Pair {
+    is_same_byte(layout, pair.from, block, order, pair.to)
+      == any run in runs { run.moves(size, pair.from, pair.to) }
+  }
+
+  claim every run in runs {
+    every from in run.at - merging.max_gap..run.at + run.size {
+      any to in 0..cells_from(block, order, 0) * size {
+        is_near(layout, from, merging, block, order, to)
+      }
+    }
+  } by {
+    spec past = max(from - run.at, 0)
+    spec pair = Pair { from: run.at + past, to: run.to + past / size * run.step + past % size }
+    prove run.moves(size, pair.from, pair.to)
+    prove is_same_byte(layout, pair.from, block, order, pair.to)
+    prove 0 <= pair.to < cells_from(block, order, 0) * size
+    prove is_near(layout, from, merging, block, order, pair.to)
+  }
+}
+
+proof fn stretch_is_needed(
+  slice: Slice,
+  block: PerAxis<Arc>,
+  first: Int,
+  merging: Merging,
+  low: Int,
+  high: Int,
+) {
+  spec size = slice.grid.cell.size()
+  spec count = cells_from(block, slice.order, 0)
+
+  require is_stretch_of(block, slice.box, slice.order, first), low <= first <= high - count
+
+  claim every to in 0..count * size {
+    every source in slice.sources {
+      every from in 0..1 << 64 {
+        if is_near(source.file.layout, from, merging, block, slice.order, to) {
+          is_needed(source.file.layout, from, merging, slice, low, high)
+        }
+      }
+    }
+  } by {
+    stretch_has_same_bytes(slice, block, first, to)
+    mul_monotonic(low, first, size)
+    mul_monotonic(first + count, high, size)
+    prove is_near(source.file.layout, from, merging, slice.box, slice.order, first * size + to)
   }
 }
