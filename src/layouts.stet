@@ -117,10 +117,14 @@ fn renumber(axis: Axis, points: Points, coordinate: Coordinate) -> Int {
   if axis == :longitude { axes.east_of(points[0], coordinate) } else { coordinate }
 }
 
-// Whether its cells are the grid's, and its indexes count the grid's points.
+// Whether its cells are the grid's, its indexes count the grid's points, and only its longitudes
+// cross a seam.
 pub fn Layout.is_shaped_for(self, grid: Grid) -> Bool {
-  @cell == grid.cell
-    and Axis.all.all(axis => @extents.along(axis).arc.ring == grid.axes.along(axis).size)
+  @cell == grid.cell and Axis.all.all(axis => {
+    arc = @extents.along(axis).arc
+    arc.ring == grid.axes.along(axis).size
+      and (axis == :longitude or arc.first + arc.count <= arc.ring)
+  })
 }
 
 // The number of bytes in the file.
@@ -134,7 +138,7 @@ pub fn Layout.arcs(self) -> PerAxis<Arc> {
 
 // Whether the file has any cell in a box of the same grid.
 pub fn Layout.meets(self, box: PerAxis<Arc>) -> Bool {
-  claim result == any cell: PerAxis<Int> { has_cell(@arcs(), cell) and has_cell(box, cell) }
+  claim result == share_a_cell(@arcs(), box)
 
   // Where two arcs meet, one of them has the other's first point.
   spec corner = per_axis(axis => {
@@ -152,6 +156,17 @@ pub fn Layout.meets(self, box: PerAxis<Arc>) -> Bool {
     and @extents.depth.arc.meets(box.depth)
     and @extents.latitude.arc.meets(box.latitude)
     and @extents.longitude.arc.meets(box.longitude)
+}
+
+pub spec fn share_a_cell(a: PerAxis<Arc>, b: PerAxis<Arc>) -> Bool {
+  opaque
+
+  any cell: PerAxis<Int> { has_cell(a, cell) and has_cell(b, cell) }
+}
+
+pub proof fn sharing_is_mutual(a: PerAxis<Arc>, b: PerAxis<Arc>) {
+  about share_a_cell(a, b)
+  claim share_a_cell(a, b) == share_a_cell(b, a)
 }
 
 pub spec fn has_cell(box: PerAxis<Arc>, cell: PerAxis<Int>) -> Bool {

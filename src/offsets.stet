@@ -98,10 +98,7 @@ pub proof fn has_one_origin(
 ) {
   require a.cell == b.cell
   require is_same_byte(a, from_a, box, order, to), is_same_byte(b, from_b, box, order, to)
-  claim any cell: PerAxis<Int> {
-    layouts.has_cell(a.arcs(), cell) and layouts.has_cell(b.arcs(), cell)
-  }
-
+  claim layouts.share_a_cell(a.arcs(), b.arcs())
   claim if a == b { from_a == from_b }
 
   shares_a_cell(a, box, order, to)

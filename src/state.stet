@@ -41,8 +41,21 @@ pub fn State.file(self, dataset: Str, name: Str) -> Frozen<File> {
 
 // Whether a file other than `name` has any of a layout's cells.
 pub fn State.overlaps_another(self, dataset: Str, name: Str, layout: Layout) -> Bool {
+  claim result == any other: Text {
+    other != name
+      and @files.row((dataset, other)) is some(file)
+      and layouts.share_a_cell(file.layout.arcs(), layout.arcs())
+  }
+
   box = layout.arcs()
   for row in @files.all().under(dataset) {
+    invariant every other: Text {
+      if other != name and @files.row((dataset, other)) is some(file) {
+        _rest.rows_left().has((dataset, other)) or not layouts.share_a_cell(file.layout.arcs(), box)
+      }
+    }
+
+    prove @files.row((dataset, row.key().1))?.layout == row.value().layout
     if row.value().layout.meets(box) and row.key().1 != name { return true }
   }
 
@@ -55,19 +68,41 @@ pub fn State.keys_in_use(self) -> Set<Text> {
   Set.of(@files.all().values().filter_map(file => file.content?.key))
 }
 
+// Every file fits its dataset's grid, no two share a cell, and none is from the future.
+pub spec fn State.is_valid(self) -> Bool {
+  every dataset: Text {
+    every name: Text {
+      if @files.row((dataset, name)) is some(file) {
+        @datasets.row(dataset) is some(grid)
+          and file.layout.is_shaped_for(grid)
+          and (if file.content is some(content) { content.version <= @last_version })
+          and every other: Text {
+            if other != name and @files.row((dataset, other)) is some(another) {
+              not layouts.share_a_cell(another.layout.arcs(), file.layout.arcs())
+            }
+          }
+      }
+    }
+  }
+}
+
+pub proof fn new_state_is_valid() { claim State {}.is_valid() }
+
 pub State is saved_state.Stored {
   fn rules(before: State, after: State, edit tx: Tx) {
     // A new table won't compile until it's listed here.
-    State { datasets, files, last_version: _ } = after
+    State { datasets, files, last_version } = after
 
     is_fixed = datasets.all_changes(before.datasets, (_, was, now) => was is none or now is none)
-    tx.guard_rule("a dataset's grid never changes", is_fixed)
+    kept_is_fixed = tx.keeps_rule("a dataset's grid never changes", is_fixed)
+    proved require kept_is_fixed
 
     no_strays = datasets.all_changes(before.datasets, (name, _, now) => {
       now is not none or files.count_under(name) == 0
     })
 
-    tx.guard_rule("a dataset outlasts its files", no_strays)
+    kept_no_strays = tx.keeps_rule("a dataset outlasts its files", no_strays)
+    proved require kept_no_strays
 
     all_fit = files.all_changes(before.files, ((dataset, name), was, now) => {
       file = now else return true
@@ -76,6 +111,25 @@ pub State is saved_state.Stored {
       file.layout.is_shaped_for(grid) and not after.overlaps_another(dataset, name, file.layout)
     })
 
-    tx.guard_rule("a file fits its dataset's grid, and shares no cell with another", all_fit)
+    kept_all_fit =
+      tx.keeps_rule("a file fits its dataset's grid, and shares no cell with another", all_fit)
+    proved require kept_all_fit
+
+    // This is what keeps a later upload out of an older link.
+    is_in_order = before.last_version <= last_version
+      and files.all_changes(before.files, (_, was, now) => {
+        content = now?.content else return true
+        (was?.content is some(held)
+            and held.sha256 == content.sha256
+            and held.version == content.version)
+          or before.last_version < content.version <= last_version
+      })
+
+    kept_is_in_order = tx.keeps_rule("new bytes get a new version", is_in_order)
+    proved require kept_is_in_order
+
+    if not tx.skips_proof {
+      proved require if before.is_valid() { after.is_valid() }
+    }
   }
 }

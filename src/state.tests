@@ -21,11 +21,15 @@ fn file_at(time: u8, format: Str) -> Frozen<File> {
   Frozen.of(File { id: "id", layout: layouts.place(grid(format), array) })
 }
 
+fn uploaded(key: Str, sha256: Str, version: Int) -> Frozen<File> {
+  Frozen.of(File { ..file_at(0, "celsius").value, content: Content { key, sha256, version } })
+}
+
 // Whether the rules allow an edit of a dataset that has one of its two cells in a file.
 fn is_allowed(make_edit: fn(edit State)) -> Bool {
-  var before = State {}
+  var before = State { last_version: 2 }
   before.datasets.insert("sea", Frozen.of(grid("celsius")))
-  before.files.insert(("sea", "first"), file_at(0, "celsius"))
+  before.files.insert(("sea", "first"), uploaded("key", "abc", 1))
   var after = copy before, tx = saved_state.fake_tx("ann", Moment.epoch())
   make_edit(edit after)
   saved_state.run_rules(before, after, edit tx)
@@ -38,3 +42,19 @@ expect not is_allowed(state => state.files.put(("sea", "second"), file_at(1, "ke
 expect not is_allowed(state => state.files.put(("lake", "second"), file_at(1, "celsius")))
 expect not is_allowed(state => state.datasets.put("sea", Frozen.of(grid("kelvin"))))
 expect not is_allowed(state => state.datasets.remove("sea"))
+
+fn may_upload(sha256: Str, version: Int, last_version: Int) -> Bool {
+  is_allowed(state => {
+    state.files.put(("sea", "first"), uploaded("new-key", sha256, version))
+    state.last_version = last_version
+  })
+}
+
+test may_upload {
+  "abc", 1, 2 => true
+  "def", 3, 3 => true
+  "def", 1, 2 => false
+  "def", 2, 3 => false
+  "def", 3, 2 => false
+  "abc", 1, 1 => false
+}

@@ -227,10 +227,7 @@ pub proof fn shares_a_cell(layout: Layout, box: PerAxis<Arc>, order: Order, to: 
 }
 
 pub proof fn holds_nothing(layout: Layout, box: PerAxis<Arc>, order: Order) {
-  require every cell: PerAxis<Int> {
-    not (layouts.has_cell(layout.arcs(), cell) and layouts.has_cell(box, cell))
-  }
-
+  require not layouts.share_a_cell(layout.arcs(), box)
   claim every to in 0..cells_from(box, order, 0) * layout.cell.size() {
     not holds(layout, box, order, to)
   } by {
