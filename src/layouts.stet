@@ -3,6 +3,7 @@ import server/store
 import ./arcs { Arc, Extent }
 import ./axes { Axis, Coordinate, PerAxis, full_turn, per_axis }
 import ./grids { Cell, Grid, Points }
+import ./offsets
 
 // How an array is stored, from the axis that changes most slowly to the one that changes fastest.
 pub type Order = List<Axis>
@@ -128,7 +129,12 @@ pub fn Layout.is_shaped_for(self, grid: Grid) -> Bool {
 }
 
 // The number of bytes in the file.
-pub fn Layout.size(self) -> Int { arcs.cells_in(@arcs()) * @cell.size() }
+pub fn Layout.size(self) -> Int {
+  claim result == offsets.bytes_in(self)
+
+  proof offsets.counts_every_cell(@arcs(), @order)
+  arcs.cells_in(@arcs()) * @cell.size()
+}
 
 pub fn Layout.arcs(self) -> PerAxis<Arc> {
   claim every axis: Axis { result.along(axis) == @extents.along(axis).arc }

@@ -13,18 +13,7 @@ pub fn whole_axis(points: Points) -> Range {
 }
 
 pub fn select(grid: Grid, ranges: PerAxis<Range>) -> PerAxis<Arc> {
-  claim if succeeds {
-    every axis: Axis {
-      is_exact(axis, grid.axes.along(axis), ranges.along(axis), result.along(axis))
-    }
-  }
-
-  claim if succeeds {
-    every axis: Axis {
-      rises(axis, grid.axes.along(axis), ranges.along(axis), result.along(axis))
-    }
-  }
-
+  claim if succeeds { is_selected(grid, ranges, result) }
   claim if fails {
     any axis: Axis { is_empty(axis, grid.axes.along(axis), ranges.along(axis)) }
   }
@@ -34,6 +23,14 @@ pub fn select(grid: Grid, ranges: PerAxis<Range>) -> PerAxis<Arc> {
     depth: between(:depth, grid.axes.depth, ranges.depth),
     latitude: between(:latitude, grid.axes.latitude, ranges.latitude),
     longitude: eastward(grid.axes.longitude, ranges.longitude),
+  }
+}
+
+// The box has just the grid's points in the ranges, from the lowest to the highest.
+pub spec fn is_selected(grid: Grid, ranges: PerAxis<Range>, box: PerAxis<Arc>) -> Bool {
+  every axis: Axis {
+    is_exact(axis, grid.axes.along(axis), ranges.along(axis), box.along(axis))
+      and rises(axis, grid.axes.along(axis), ranges.along(axis), box.along(axis))
   }
 }
 

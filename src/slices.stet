@@ -8,6 +8,7 @@ import ./arcs { Arc, Extent }
 import ./axes { Axis, Coordinate, PerAxis }
 import ./grids { Grid }
 import ./layouts { Order }
+import ./offsets
 import ./queries { Query }
 import ./selection { Range }
 import ./state { Content, File, State }
@@ -19,15 +20,18 @@ pub fn Source.content(self) -> read Content {
   @file.content else panic("a source has been uploaded")
 }
 
-pub data Slice {
-  grid: Frozen<Grid>,
+pub type Slice {
+  pub readonly grid: Frozen<Grid>,
   ranges: PerAxis<Range>,
-  box: PerAxis<Arc>,
-  order: Order,
-  sources: List<Source>,
+  pub readonly box: PerAxis<Arc>,
+  pub readonly order: Order,
+  pub readonly sources: List<Source>,
 } where every source in sources { source.file.layout.is_shaped_for(grid) }
+  claim selection.is_selected(@grid, @ranges, @box)
 
 pub fn latest(state: State, dataset: Str, query: Query) -> Slice {
+  claim if succeeds and state.is_valid() { has_sources(state, dataset, result, Int.max_value()) }
+
   as_of(state, dataset, query, state.last_version)
 }
 
@@ -35,6 +39,9 @@ pub fn latest(state: State, dataset: Str, query: Query) -> Slice {
 // as they were. If one of its files has been replaced or removed, it can't be made again.
 pub fn pinned(state: State, dataset: Str, query: Query, id: Str) -> Slice {
   claim if succeeds { result.id() == id }
+  claim if succeeds {
+    any version: Int { has_sources(state, dataset, result, version) }
+  }
 
   version = id.cut('-').0.to_int() else fail error.not_found("there's no such slice")
   slice = as_of(state, dataset, query, version)
@@ -46,6 +53,9 @@ pub fn pinned(state: State, dataset: Str, query: Query, id: Str) -> Slice {
 }
 
 fn as_of(state: State, dataset: Str, query: Query, version: Int) -> Slice {
+  claim if succeeds { state.datasets.row(dataset) == result.grid }
+  claim if succeeds { has_sources(state, dataset, result, version) }
+
   grid = state.grid(dataset)
   ranges = query.ranges(grid)
   order = query.storage_order()
@@ -56,7 +66,19 @@ fn as_of(state: State, dataset: Str, query: Query, version: Int) -> Slice {
 
   var sources = List<Source>()
   for row in state.files.all().under(dataset) {
+    invariant every source in sources {
+      state.files.row((dataset, source.name)) == source.file
+        and is_source(source.file, box, version)
+    }
+
+    invariant every name: Text {
+      if state.files.row((dataset, name)) is some(stored) and is_source(stored, box, version) {
+        _rest.rows_left().has((dataset, name)) or has_file(sources, name)
+      }
+    }
+
     file = row.value()
+    prove state.files.row((dataset, row.key().1)) == file
     if file.content is some(content) and content.version <= version and file.layout.meets(box) {
       sources.push(Source { name: row.key().1, file })
     }
@@ -65,13 +87,51 @@ fn as_of(state: State, dataset: Str, query: Query, version: Int) -> Slice {
   Slice { grid, ranges, box, order, sources }
 }
 
+// Its sources are just the dataset's files that had been uploaded by then, and have cells in it.
+spec fn has_sources(state: State, dataset: Str, slice: Slice, version: Int) -> Bool {
+  (every source in slice.sources {
+    state.files.row((dataset, source.name)) == source.file
+      and is_source(source.file, slice.box, version)
+  })
+    and every name: Text {
+      if state.files.row((dataset, name)) is some(file) and is_source(file, slice.box, version) {
+        has_file(slice.sources, name)
+      }
+    }
+}
+
+spec fn is_source(file: File, box: PerAxis<Arc>, version: Int) -> Bool {
+  file.content is some(content)
+    and content.version <= version
+    and layouts.share_a_cell(file.layout.arcs(), box)
+}
+
+spec fn has_file(sources: [Source], name: Str) -> Bool {
+  any source in sources { source.name == name }
+}
+
 // The number of points along each axis, in the slice's order.
 pub fn Slice.shape(self) -> List<Int> { @order.map(axis => @box.along(axis).count) }
 
 // The number of bytes in the full download.
-pub fn Slice.size(self) -> Int { arcs.cells_in(@box) * @grid.cell.size() }
+pub fn Slice.size(self) -> Int {
+  claim result == offsets.cells_from(@box, @order, 0) * @grid.cell.fill.size
+
+  proof offsets.counts_every_cell(@box, @order)
+  arcs.cells_in(@box) * @grid.cell.size()
+}
 
 pub fn Slice.coordinates(self, axis: Axis) -> List<Coordinate> {
+  claim result.size == @box.along(axis).count
+  claim every i in 1..result.size { result[i - 1] < result[i] }
+
+  // They're in the order of the bytes: each cell's position in this list names its own grid point.
+  claim every cell in 0..offsets.cells_from(@box, @order, 0) {
+    point = @grid.axes.along(axis)[offsets.point(@box, @order, cell, axis)]
+    result[offsets.position(@box, @order, cell, axis)]
+      == selection.label(axis, @ranges.along(axis), point)
+  }
+
   selection.coordinates(axis, @grid.axes.along(axis), @ranges.along(axis), @box.along(axis))
 }
 
