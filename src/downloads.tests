@@ -1,5 +1,6 @@
+import json
 import tasks
-import server/scenarios { Reply, anonymous, power_loss, start }
+import server/scenarios { Reply, anonymous, power_loss, set_disk_fault, start, wait }
 import ./scenes { Sketch, add_file, is_refused, put_bytes, staff, with_sea }
 
 with scenarios
@@ -176,6 +177,58 @@ test "a download that races with a replacement has the old bytes, or is refused"
     })
 
     expect if reply.status() == 200 { reply.body == "e0..e1w2" } else { reply.status() == 410 }
+  })
+}
+
+fn array_path(name: Str) -> Text {
+  rows = scenarios.stored_rows("files").filter(row => row.key.contains(name))
+  "data/arrays/{json.parse(rows[0].value).at("content").at("key").text()}"
+}
+
+// Downloads a link, and makes a change while the download is held up in opening its first file.
+fn get_during(url: Str, change: fn()) -> Reply {
+  set_disk_fault(:stalled(array_path("east")))
+  (reply, _) = tasks.all(
+    () => anonymous().get(url),
+    () => {
+      wait(1s)
+      change()
+      set_disk_fault(:ok)
+    },
+  )
+
+  reply
+}
+
+test "a download that begins as the same bytes are uploaded again gets 503, and can be retried" {
+  with_files(() => {
+    (url, since) = (link(pacific), scenarios.checkpoint())
+    reply = get_during(url, () => { expect put_bytes("west", "w0w1w2w3").status() == 200 })
+    expect is_refused(reply, 503, "unavailable") and reply.header("retry-after") == "1"
+    expect since.was_logged("a file was uploaded again")  // A lost array gets 503 too.
+    expect anonymous().get(url).body == "e0..e1w2"
+  })
+}
+
+test "a download that begins as one of its files is replaced or removed gets 410" {
+  is_removed = each(false, true)
+  with_files(() => {
+    reply = get_during(link(pacific), () => if is_removed {
+      expect staff().delete("/datasets/sea/files/west").status() == 204
+    } else {
+      expect put_bytes("west", "W0W1W2W3").status() == 200
+    })
+
+    expect is_refused(reply, 410, "slice_gone")
+  })
+}
+
+test "an array that's lost or cut short on the disk is an error, and isn't served as the fill" {
+  is_lost = each(false, true)
+  with_files(() => {
+    path = array_path("west")
+    if is_lost { scenarios.remove_file(path) } else { scenarios.write_file(path, "w0w1w") }
+    expect anonymous().get(link(pacific)).status() == if is_lost { 503 } else { 500 }
   })
 }
 
