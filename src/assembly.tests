@@ -1,7 +1,9 @@
 // Compares slices with a model that keeps each uploaded cell in a map, by its coordinates, and
 // knows nothing of arcs, strides or blocks. Its axes are numbered as in `Axis.all`, and its
 // coordinates are whole seconds, meters and degrees.
+import codec
 import random { Rng }
+import sha256
 import ./axes { Axis, per_axis }
 import ./grids { Cell, Grid }
 import ./layouts { Array }
@@ -45,16 +47,24 @@ fn any_order(edit rng: Rng) -> Order {
 
 fn any_bytes(edit rng: Rng, size: Int) -> List<u8> { List.filled_by(size, _ => u8(rng.below(256))) }
 
+fn empty_world(points: List<List<Int>>, cell: Cell) -> World {
+  var world = World { points, cell }
+  grid = Grid { cell, axes: per_axis(axis => in_units(points, axis)) }
+  world.state.datasets.insert("sea", Frozen.of(grid))
+  world
+}
+
 fn any_world(edit rng: Rng) -> World {
   var points = List.filled_by(3, _ => List.filled_by(1 + rng.below(4), i => i * i - 2))
   (west, step) = (rng.below(12) * 30 - 200, [60, 60, 25][rng.below(3)])
   points.push(List.filled_by(6 - rng.below(2) * rng.below(6), i => west + i * step))
 
   cell = Cell { format: "any", fill: any_bytes(edit rng, 1 + rng.below(4)) }
-  var world = World { points, cell }
-  grid = Grid { cell, axes: per_axis(axis => in_units(points, axis)) }
-  world.state.datasets.insert("sea", Frozen.of(grid))
-  for number in 0..rng.below(10) { world.add_any_file(edit rng, "file{number}") }
+  var world = empty_world(points, cell)
+  for number in 0..rng.below(10) {
+    world.add_any_file(edit rng, "file{number}", u64(rng.below(1 << 32)))
+  }
+
   world
 }
 
@@ -67,7 +77,8 @@ fn any_stretch(edit rng: Rng, points: [Int], is_ring: Bool) -> List<Int> {
   if rng.below(2) == 0 { stretch } else { stretch.reversed() }
 }
 
-fn World.add_any_file(edit self, edit rng: Rng, name: Str) {
+// Files of one size that have the same `bytes_seed` have the same bytes.
+fn World.add_any_file(edit self, edit rng: Rng, name: Str, bytes_seed: u64) {
   values = List.filled_by(4, axis => any_stretch(edit rng, @points[axis], axis == longitude))
   order = any_order(edit rng)
   array = Array { cell: @cell, order, axes: per_axis(axis => in_units(values, axis)) }
@@ -77,10 +88,16 @@ fn World.add_any_file(edit self, edit rng: Rng, name: Str) {
   expect @state.overlaps_another("sea", name, layout) == overlaps
   if overlaps { return }
 
-  @files[name] = any_bytes(edit rng, held.size * @cell.fill.size)
+  var bytes_rng = random.new(bytes_seed)
+  @files[name] = any_bytes(edit bytes_rng, held.size * @cell.fill.size)
   for i, place in held { @stored[place] = (name, i * @cell.fill.size) }
   @state.last_version += 1
-  content = Content { key: name, sha256: "", version: @state.last_version }
+  content = Content {
+    key: name,
+    sha256: codec.hex(sha256.sha256(@files[name])),
+    version: @state.last_version,
+  }
+
   @state.files.insert(("sea", name), Frozen.of(File { id: name, layout, content }))
 }
 
@@ -204,4 +221,91 @@ test "a small slice takes one read of each file" (seed: u64) {
   (slice, _) = world.any_slice(edit rng)
   fetched = world.download(slice, 0, slice.size(), Tuning {}).1
   expect fetched.map(one => one.0) == slice.sources.map(source => source.name)
+}
+
+// A store that's restored from a backup gives out its versions again, so only the hash can tell
+// these slices apart.
+test "slices that have the same id have the same bytes, even in different stores" (seed: u64) {
+  var rng = random.new(seed), seen = Map<Text, List<u8>>()
+  for _ in 0..60 {
+    cell = Cell { format: "any", fill: [u8(rng.below(2))] }
+    var world = empty_world([[0], [0], [0, 1], [0, 180]], cell)
+    world.add_any_file(edit rng, "only", u64(rng.below(2)))
+    slice = slices.latest(world.state, "sea", Query {
+      time: none,
+      depth: none,
+      latitude: none,
+      longitude: ["0..180", "180..0"][rng.below(2)],
+      order: if rng.below(2) == 0 { "time,depth,longitude,latitude" } else { none },
+    })
+
+    bytes = world.download(slice, 0, slice.size(), Tuning {}).0
+    if seen.put(slice.id(), bytes) is some(earlier) { expect earlier == bytes }
+  }
+}
+
+// The byte at an offset of a made-up file, in which each cell of 7 bytes holds its own number.
+fn numbered_byte(at: Int) -> u8 { u8.wrap((at / 7) >> (at % 7 * 8)) }
+
+test "any range of a file of 96 terabytes has the cells that it should" (seed: u64) {
+  var rng = random.new(seed)
+  counts = [70_000, 3_000, 181, 360]
+  points = List.filled_by(4, axis => List.filled_by(counts[axis], i => i - 90))
+  var world = empty_world(points, Cell { format: "any", fill: any_bytes(edit rng, 7) })
+
+  // The file covers the grid. Its first longitude and the slice's may be any.
+  steps = List.filled_by(4, _ => [1, -1][rng.below(2)])
+  var starts = List.filled_by(4, axis => if steps[axis] == 1 { 0 } else { counts[axis] - 1 })
+  starts[longitude] = rng.below(360)
+  values = List.filled_by(
+    4,
+    axis => List.filled_by(counts[axis], i => starts[axis] + i * steps[axis] - 90),
+  )
+  array = Array {
+    cell: world.cell,
+    order: any_order(edit rng),
+    axes: per_axis(axis => in_units(values, axis)),
+  }
+
+  layout = layouts.place(world.state.grid("sea"), array)
+  content = Content { key: "vast", sha256: "unknown", version: 0 }
+  world.state.files.insert(("sea", "vast"), Frozen.of(File { id: "vast", layout, content }))
+
+  west = rng.below(360)
+  slice = slices.latest(world.state, "sea", Query {
+    time: none,
+    depth: none,
+    latitude: none,
+    longitude: "{west - 90}..{west + 270}",
+    order: any_order(edit rng).map(axis => axis.name).join(","),
+  })
+
+  expect slice.size() == 7 * 70_000 * 3_000 * 181 * 360
+  for first in [0, (1 << 32) - 500, slice.size() - 1000, rng.below(slice.size() - 1000)] {
+    expected = List.filled_by(1000, i => {
+      var indexes = [0, 0, 0, west], rest = (first + i) / 7, number = 0
+      for axis in reverse slice.order.map(one => Int(one)) {
+        indexes[axis] += rest % counts[axis]
+        rest /= counts[axis]
+      }
+
+      for axis in array.order.map(one => Int(one)) {
+        position = ((indexes[axis] - starts[axis]) * steps[axis]).floor_mod(counts[axis])
+        number = number * counts[axis] + position
+      }
+
+      numbered_byte(number * 7 + (first + i) % 7)
+    })
+
+    var sent = List<u8>()
+    send(
+      slice,
+      first,
+      first + 1000,
+      Tuning {},
+      (_, at, into) => for i in 0..into.size { into[i] = numbered_byte(at + i) },
+      bytes => sent.extend(bytes),
+    )
+    expect sent == expected
+  }
 }
