@@ -22,6 +22,8 @@ import ./vault
 const staff_role = 1
 
 fn add_routes(edit router: http.Router<Text>) {
+  claim before http.Router.adds(_, route, _) { route.entry is :staff or not route.writes }
+
   datasets.add_routes(edit router)
   files.add_routes(edit router)
   uploads.add_routes(edit router)

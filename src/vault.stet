@@ -62,6 +62,13 @@ pub type Reader { open: (Text, io.File)? = none }
 pub fn Reader.new() -> Reader { Reader {} }
 
 pub fn Reader.read_at(edit self, key: Str, at: Int, edit into: [u8]) {
+  // The whole buffer comes from that offset, so none of an earlier read is left in it.
+  claim if succeeds {
+    any io.File.read_at(_, offset, bytes) returned count {
+      offset == at and bytes == into and count == into.size
+    }
+  }
+
   if not (@open is some((open_key, _)) and open_key == key) { @open = (key, io.open(path(key))) }
   (_, file) = @open else panic("it has just been opened")
   if file.read_at(at, edit into) != into.size {

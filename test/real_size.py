@@ -154,18 +154,19 @@ def check_longest_axes():
     assert call("GET", whole["url"], 206, headers={"range": "bytes=-5"}).read() == b"\xff" * 5
 
 
-server = start()
-try:
-    upload_two_days()
-    server.kill()
-    server.wait()
+if __name__ == "__main__":
     server = start()
-    check_bay(server, "177..-178")  # the seam of the grid, and of one file
-    check_bay(server, "-2..3")  # the seam of the other file
-    check_whole_grid(server)
-    check_removal_during_download()
-    check_longest_axes()
-    server.terminate()
-    assert server.wait(30) == 0
-finally:
-    server.kill()
+    try:
+        upload_two_days()
+        server.kill()
+        server.wait()
+        server = start()
+        check_bay(server, "177..-178")  # the seam of the grid, and of one file
+        check_bay(server, "-2..3")  # the seam of the other file
+        check_whole_grid(server)
+        check_removal_during_download()
+        check_longest_axes()
+        server.terminate()
+        assert server.wait(30) == 0
+    finally:
+        server.kill()
