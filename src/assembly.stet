@@ -5,7 +5,7 @@ part proofs/assembly
 import ./arcs { Arc }
 import ./axes { Axis, PerAxis }
 import ./layouts { Layout, Order }
-import ./offsets { Pair, Position, cells_from, is_same_byte }
+import ./offsets { Pair, cells_from, is_same_byte }
 import ./reads { Merging, Run }
 import ./slices { Slice, Source }
 
@@ -53,28 +53,22 @@ pub fn send<E>(
   prove end_cell <= cells_from(slice.box, slice.order, 0)
   var cell = first / cell_size, next = first, buffer = List<u8>()
   while cell < end_cell {
-    invariant first / cell_size <= cell <= end_cell
     invariant has_sent_up_to(first, next)
     invariant next == min(max(first, cell * cell_size), end)
 
     block = block_at(slice.box, slice.order, cell, min(max_cells, end_cell - cell))
     proof offsets.counts_every_cell(block, slice.order)
-    prove cell * cell_size < end by { mul_monotonic(cell + 1, end_cell, cell_size) }
+    prove cell * cell_size < end
     proof stretch_is_needed(slice, block, cell, tuning.merging, first / cell_size, end_cell)
     bytes = assemble(slice, block, tuning.merging, edit buffer, read_at)
 
-    // A range may begin or end inside a cell.
     start = cell * cell_size
-    prove start < end and first < start + bytes.size by {
-      mul_monotonic(cell + 1, end_cell, cell_size)
-      quotient_bound(first, cell_size, cell + cells_from(block, slice.order, 0))
-    }
-
     prove every to in 0..bytes.size { is_right(slice, slice.box, start + to, bytes[to]) } by {
       stretch_has_same_bytes(slice, block, cell, to)
       prove is_right(slice, block, to, bytes[to])
     }
 
+    // A range may begin or end inside a cell.
     next = send_part(next, bytes[next - start..min(end - start, bytes.size)], add)
     cell += arcs.cells_in(block)
   }
@@ -154,7 +148,6 @@ fn assemble<E>(
   var bytes = fill.repeat(arcs.cells_in(block))
   proof repeats_its_bytes(fill, cells_from(block, slice.order, 0))
   for done, source in slice.sources {
-    invariant bytes.size == cells_from(block, slice.order, 0) * fill.size
     invariant every to in 0..bytes.size {
       (any earlier in slice.sources { has_given(earlier, block, slice.order, to, bytes[to]) })
         or (bytes[to] == fill[to % fill.size]
@@ -244,13 +237,12 @@ fn fetch<E>(
 
   var done = 0
   while done < runs.size {
-    invariant 0 <= done <= runs.size
-      and has_fetched(source, runs[..done], cell_size, old block, block)
-
     count = merging.count(runs[done..])
     (start, end) = (runs[done].at, runs[done + count - 1].end())
     buffer.grow_to(end - start, 0)
     read_part(source, start, edit buffer[..end - start], read_at)
+
+    // The buffer is reused, but all of this part of it is new.
     prove every from in start..end { was_read(source, from, buffer[from - start]) }
     for i, run in runs[done..done + count] {
       invariant has_fetched(source, runs[..done + i], cell_size, old block, block)
@@ -278,19 +270,12 @@ fn scatter(cells: [u8], run: Run, cell_size: Int, edit block: [u8]) {
   proved require cell_size >= 1 and cells.size == run.size and run.size % cell_size == 0
   claim has_scattered(cells, run, cell_size, old block, block)
 
-  if run.step == cell_size {
-    block[run.to..run.to + cells.size].copy_from(cells)
-    proof copies_all_cells(cells, run, cell_size, old block, block)
-    return
-  }
-
+  if run.step == cell_size { return block[run.to..run.to + cells.size].copy_from(cells) }
   for i in 0..cells.size / cell_size {
     invariant has_scattered(cells[..i * cell_size], run, cell_size, old block, block)
 
-    spec was = block
     to = run.to + i * run.step
     block[to..to + cell_size].copy_from(cells[i * cell_size..(i + 1) * cell_size])
-    proof copies_next_cell(cells, run, cell_size, i, old block, was, block)
   }
 }
 

@@ -88,15 +88,14 @@ fn try_direction(axis: Axis, points: Points, stored: [Coordinate], is_reversed: 
 
   start = renumber(axis, points, stored[if is_reversed { stored.size - 1 } else { 0 }])
   first = points.partition_point(point => point < start)
+
+  // If the file lies anywhere in this direction, it's here, and it passes the loop below.
   prove every found: Extent {
     if found.is_reversed == is_reversed and lies_at(axis, points, stored, found) {
       found.arc.first == first and every i in 0..stored.size {
         renumber(axis, points, stored[i]) == points[found.index(i)]
       }
     }
-  } by {
-    prove every i in 0..stored.size { renumber(axis, points, stored[i]) == points[found.index(i)] }
-    prove start == points[found.arc.first]
   }
 
   if first == points.size { return none }

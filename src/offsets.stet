@@ -102,7 +102,6 @@ pub proof fn has_one_origin(
   claim if a == b { from_a == from_b }
 
   shares_a_cell(a, box, order, to)
-  shares_a_cell(b, box, order, to)
   if a == b {
     spec size = a.cell.size()
     quotient_bound(from_a, size, cells_from(a.arcs(), a.order, 0))

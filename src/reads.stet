@@ -57,10 +57,10 @@ pub fn runs(layout: Layout, block: PerAxis<Arc>, order: Order) -> List<Run> {
     in_block: in_block.along(axis),
   })
 
-  prove are_legs(legs, layout, block, order)
   var corners: List<Corner> = [Corner { at: 0, to: 0 }]
   proof first_corner(legs, layout.order, corners)
   for level in 0..3 {
+    // There's a corner for each choice of shared points along the axes so far, and no other.
     invariant are_corners(corners, legs, layout.order, level)
     invariant are_spaced(corners, cells_from(layout.arcs(), layout.order, level) * cell_size)
 
@@ -69,7 +69,6 @@ pub fn runs(layout: Layout, block: PerAxis<Arc>, order: Order) -> List<Run> {
     corners = legs.along(layout.order[level]).corners(corners)
   }
 
-  proof next_corners(legs, layout.order, 3, corners)
   proof leg_length(legs, layout, block, order, 3)
   proof last_corners(legs, layout, block, order, corners)
   legs.along(layout.order[3]).runs(corners)
@@ -120,14 +119,6 @@ fn Leg.corners(self, starts: [Corner]) -> List<Corner> {
           span.offset + i * @extent.direction(),
         )
       }
-
-      proof @no_corners_between(
-        found,
-        starts,
-        row,
-        span.position + span.count,
-        @next_position(spans, done + 1),
-      )
     }
   }
 
@@ -183,9 +174,6 @@ fn strides(box: PerAxis<Arc>, order: Order, cell_size: Int) -> PerAxis<Int> {
   var found = per_axis(_ => 0), stride = cell_size
   for done, axis in reverse order {
     invariant stride == cells_from(box, order, done) * cell_size
-    invariant every level in done..4 {
-      found.along(order[level]) == cells_from(box, order, level + 1) * cell_size
-    }
 
     prove offsets.level_of(order, axis) == done
     found.along(axis) = stride

@@ -68,7 +68,7 @@ pub fn State.keys_in_use(self) -> Set<Text> {
   Set.of(@files.all().values().filter_map(file => file.content?.key))
 }
 
-// Every file fits its dataset's grid, no two share a cell, and none is from the future.
+// Every file fits its dataset's grid, no two share a cell, and no version is past the last one.
 pub spec fn State.is_valid(self) -> Bool {
   every dataset: Text {
     every name: Text {

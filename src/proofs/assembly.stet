@@ -1,4 +1,4 @@
-// Why a block is a stretch of its slice.
+// Why a block is a stretch of its slice, and why what's true of its bytes is true of the slice's.
 part of assembly
 
 // Along the first `levels` axes, the block begins at the box's cell number `cell`, and along the
@@ -41,10 +41,7 @@ proof fn narrowed_is_stretch(
     == block.along(order[level]).count * cells_from(box, order, level + 1)
   claim is_stretch_of(block, box, order, first)
 
-  prove every i in 0..4 { offsets.level_of(order, order[i]) == i }
-  prove every i in 0..level { block.along(order[i]).count == 1 }
-  prove every i in level + 1..4 { block.along(order[i]) == box.along(order[i]) }
-  prove cells_from(block, order, level + 1) == cells_from(box, order, level + 1) by { cases level }
+  prove cells_from(block, order, level + 1) == cells_from(box, order, level + 1)
   prove every i in 0..level + 1 { cells_from(block, order, i) == cells_from(block, order, 0) }
 
   offsets.starts_a_row(box, order, first, level + 1)
@@ -79,7 +76,6 @@ proof fn narrowed_cell(
 
   spec corner = offsets.position_of(box, order, first)
   spec inner = offsets.position_of(block, order, cell)
-  prove offsets.is_inside(box, corner) and offsets.is_inside(block, inner)
   spec outer = offsets.added(corner, inner)
   prove every axis: Axis { order[offsets.level_of(order, axis)] == axis }
   prove every axis: Axis {
@@ -87,9 +83,6 @@ proof fn narrowed_cell(
       and block.along(axis).index(inner.along(axis)) == box.along(axis).index(outer.along(axis))
   }
 
-  prove every i in 0..4 { offsets.level_of(order, order[i]) == i }
-  prove every i in 0..level { inner.along(order[i]) == 0 }
-  prove every i in level + 1..4 { block.along(order[i]) == box.along(order[i]) }
   prove every i in 0..level + 1 { offsets.number(block, order, inner, i) == 0 }
   prove every i in 0..5 {
     offsets.number(box, order, outer, i)
@@ -112,55 +105,7 @@ spec fn has_scattered(cells: [u8], run: Run, cell_size: Int, was: [u8], now: [u8
   }
 }
 
-spec fn is_copied(bytes: [u8], at: Int, was: [u8], now: [u8]) -> Bool {
-  now.size == was.size and every i in 0..now.size {
-    now[i] == if at <= i < at + bytes.size { bytes[i - at] } else { was[i] }
-  }
-}
-
-proof fn copies_all_cells(cells: [u8], run: Run, cell_size: Int, was: [u8], now: [u8]) {
-  require cell_size >= 1,
-    run.step == cell_size,
-    cells.size == run.size,
-    is_copied(cells, run.to, was, now)
-  claim has_scattered(cells, run, cell_size, was, now)
-
-  prove every to in run.to..run.to + cells.size { run.moves(cell_size, run.at + to - run.to, to) }
-}
-
-proof fn copies_next_cell(
-  cells: [u8],
-  run: Run,
-  size: Int,
-  i: Int,
-  first: [u8],
-  was: [u8],
-  now: [u8],
-) {
-  require size >= 1, i >= 0, (i + 1) * size <= cells.size, cells.size == run.size
-  require has_scattered(cells[..i * size], run, size, first, was)
-  require is_copied(cells[i * size..(i + 1) * size], run.to + i * run.step, was, now)
-  claim has_scattered(cells[..(i + 1) * size], run, size, first, now)
-
-  spec source = run.at + i * size
-  spec target = run.to + i * run.step
-  prove every from in source..source + size {
-    every to in 0..now.size { run.moves(size, from, to) == (to - target == from - source) }
-  } by {
-    index_splits(i, from - source, size)
-  }
-
-  prove every to in 0..now.size {
-    if target <= to < target + size {
-      any from in source..source + size {
-        run.moves(size, from, to) and now[to] == cells[from - run.at]
-      }
-    }
-  } by {
-    prove run.moves(size, source + to - target, to)
-  }
-}
-
+// Restates what `reads.runs` claims, for one byte of the block.
 proof fn runs_lead_to(layout: Layout, block: PerAxis<Arc>, order: Order, runs: [Run], to: Int) {
   require every pair: Pair {
     is_same_byte(layout, pair.from, block, order, pair.to)
@@ -173,21 +118,16 @@ proof fn runs_lead_to(layout: Layout, block: PerAxis<Arc>, order: Order, runs: [
         from < offsets.bytes_in(layout) and is_same_byte(layout, from, block, order, to)
       }
     }
-  } by {
-    spec pair = Pair { from, to }
-    prove is_same_byte(layout, pair.from, block, order, pair.to)
   }
 
   claim every from in 0..offsets.bytes_in(layout) {
     if is_same_byte(layout, from, block, order, to) {
       any run in runs { run.fills(layout.cell.size(), to) }
     }
-  } by {
-    spec pair = Pair { from, to }
-    prove any run in runs { run.moves(layout.cell.size(), pair.from, pair.to) }
   }
 }
 
+// A byte of a block has the same origin, and the same byte of the fill, as it does in the slice.
 proof fn stretch_has_same_bytes(slice: Slice, block: PerAxis<Arc>, first: Int, to: Int) {
   spec size = slice.grid.cell.size()
 
@@ -217,14 +157,7 @@ proof fn repeats_its_bytes(fill: [u8], count: Int) {
   claim fill.repeat(count).size == count * fill.size
   claim every i in 0..count * fill.size { fill.repeat(count)[i] == fill[i % fill.size] }
 
-  if count > 0 {
-    repeats_its_bytes(fill, count - 1)
-    prove every i in (count - 1) * fill.size..count * fill.size {
-      i % fill.size == i - (count - 1) * fill.size
-    } by {
-      division_is_unique(i, fill.size, count - 1, i - (count - 1) * fill.size)
-    }
-  }
+  if count > 0 { repeats_its_bytes(fill, count - 1) }
 }
 
 proof fn reads_stay_near(
@@ -252,12 +185,10 @@ proof fn reads_stay_near(
     spec past = max(from - run.at, 0)
     spec pair = Pair { from: run.at + past, to: run.to + past / size * run.step + past % size }
     prove run.moves(size, pair.from, pair.to)
-    prove is_same_byte(layout, pair.from, block, order, pair.to)
-    prove 0 <= pair.to < cells_from(block, order, 0) * size
-    prove is_near(layout, from, merging, block, order, pair.to)
   }
 }
 
+// What may be read for a block may be read for any range of cells that has the block in it.
 proof fn stretch_is_needed(
   slice: Slice,
   block: PerAxis<Arc>,
@@ -281,8 +212,6 @@ proof fn stretch_is_needed(
     }
   } by {
     stretch_has_same_bytes(slice, block, first, to)
-    mul_monotonic(low, first, size)
-    mul_monotonic(first + count, high, size)
     prove is_near(source.file.layout, from, merging, slice.box, slice.order, first * size + to)
   }
 }

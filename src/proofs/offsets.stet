@@ -46,7 +46,6 @@ pub proof fn number_of_position(box: PerAxis<Arc>, order: Order, cell: Int, leve
   if levels > 0 {
     number_of_position(box, order, cell, levels - 1)
     divides_twice(cell, box.along(order[levels - 1]).count, cells_from(box, order, levels))
-    prove level_of(order, order[levels - 1]) == levels - 1
     prove position(box, order, cell, order[levels - 1])
       == cell / cells_from(box, order, levels) % box.along(order[levels - 1]).count
   }
@@ -57,8 +56,6 @@ proof fn drops_axes(box: PerAxis<Arc>, order: Order, at: Position, levels: Int) 
   decreases 4 - levels
   claim number(box, order, at, levels) >= 0
   claim number(box, order, at, 4) / cells_from(box, order, levels) == number(box, order, at, levels)
-
-  prove every level in 0..5 { number(box, order, at, level) >= 0 }
 
   if levels < 4 {
     drops_axes(box, order, at, levels + 1)
@@ -83,12 +80,10 @@ pub proof fn position_of_number(box: PerAxis<Arc>, order: Order, at: Position) {
   }
 
   drops_axes(box, order, at, 0)
-  drops_axes(box, order, at, 4)
   prove every axis: Axis {
     position(box, order, number(box, order, at, 4), axis) == at.along(axis)
   } by {
     spec level = level_of(order, axis)
-    drops_axes(box, order, at, level)
     drops_axes(box, order, at, level + 1)
     index_splits(number(box, order, at, level), at.along(axis), box.along(axis).count)
   }
@@ -140,8 +135,6 @@ pub proof fn sum_of_strides(
     bytes_along(box, order, at, size, order[level])
       == number(box, order, at, level + 1) * cells_from(box, order, level + 1) * size
         - number(box, order, at, level) * cells_from(box, order, level) * size
-  } by {
-    prove level_of(order, order[level]) == level
   }
 
   prove number(box, order, at, 4) * size
@@ -168,12 +161,9 @@ pub proof fn next_position(box: PerAxis<Arc>, order: Order, cell: Int, level: In
   claim cell % outer / inner == position(box, order, cell, order[level])
   claim cell % outer % inner == cell % inner
 
-  prove level_of(order, order[level]) == level
   spec offset = cell / inner % count
   mul_monotonic(offset + 1, count, inner)
-  prove cell == cell / inner / count * outer + offset * inner + cell % inner
   division_is_unique(cell, outer, cell / inner / count, offset * inner + cell % inner)
-  index_splits(offset, cell % inner, inner)
 }
 
 pub proof fn starts_a_row(box: PerAxis<Arc>, order: Order, cell: Int, level: Int) {
@@ -245,8 +235,4 @@ proof fn same_position_is_same_cell(box: PerAxis<Arc>, order: Order, a: Int, b: 
 
   number_of_position(box, order, a, 4)
   number_of_position(box, order, b, 4)
-  prove every i in 0..5 {
-    number(box, order, position_of(box, order, a), i)
-      == number(box, order, position_of(box, order, b), i)
-  }
 }

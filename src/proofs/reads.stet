@@ -96,28 +96,6 @@ proof fn Leg.one_more_corner(
   require @in_file >= 1, 0 <= row < starts.size, @has_corners_before(found, starts, row, position)
   require @goes(starts[row], position, offset, corner.at, corner.to)
   claim @has_corners_before(found + [corner], starts, row, position + 1)
-
-  prove @reaches(starts, corner.at, corner.to)
-  prove every other: Int {
-    if @extent.shares(@window, position, other) { other == offset }
-  }
-
-  prove has_corner(found + [corner], corner.at, corner.to)
-}
-
-proof fn Leg.no_corners_between(
-  self,
-  found: [Corner],
-  starts: [Corner],
-  row: Int,
-  low: Int,
-  high: Int,
-) {
-  require @in_file >= 1,
-    0 <= row < starts.size,
-    @has_corners_before(found, starts, row, low),
-    @shares_none(low, high)
-  claim @has_corners_before(found, starts, row, high)
 }
 
 // This is to runs what `has_corners_before` is to corners.
@@ -184,7 +162,6 @@ proof fn Leg.one_more_run(
   } by {
     spec i = (pair.from - run.at) / @in_file
     spec byte = (pair.from - run.at) % @in_file
-    quotient_bound(pair.from - run.at, @in_file, span.count)
     prove @goes(
       start,
       span.position + i,
@@ -192,10 +169,8 @@ proof fn Leg.one_more_run(
       pair.from - byte,
       pair.to - byte,
     )
-    prove @reaches(starts, pair.from - byte, pair.to - byte)
   }
 
-  prove @is_sound(run, starts)
   prove every position in span.position..next {
     every offset: Int {
       if @extent.shares(@window, position, offset) {
@@ -216,8 +191,6 @@ proof fn Leg.one_more_run(
       index_splits(i, byte, @in_file)
     }
   }
-
-  mul_monotonic(span.position + span.count, next, @in_file)
 }
 
 spec fn are_legs(legs: PerAxis<Leg>, layout: Layout, block: PerAxis<Arc>, order: Order) -> Bool {
@@ -244,7 +217,6 @@ proof fn leg_length(
   claim leg.in_file == cells_from(layout.arcs(), layout.order, level + 1) * layout.cell.size()
   claim leg.in_file >= 1
 
-  prove offsets.level_of(layout.order, layout.order[level]) == level
   prove layout.arcs().along(layout.order[level]) == leg.extent.arc
 }
 
@@ -299,9 +271,6 @@ spec fn are_corners(corners: [Corner], legs: PerAxis<Leg>, order: Order, levels:
 proof fn first_corner(legs: PerAxis<Leg>, order: Order, corners: [Corner]) {
   require corners == [Corner { at: 0, to: 0 }]
   claim are_corners(corners, legs, order, 0)
-
-  spec origin = Position { time: 0, depth: 0, latitude: 0, longitude: 0 }
-  prove leads_to(legs, order, 0, Positions { in_file: origin, in_block: origin }, 0, 0)
 }
 
 proof fn later_axes_are_free(
@@ -368,16 +337,6 @@ proof fn next_corner(
 
     prove offsets.level_of(order, axis) == level
     later_axes_are_free(legs, order, level, cell, next, start.at, start.to)
-    prove leads_to(legs, order, level + 1, next, at, to)
-  }
-
-  prove every cell: Positions {
-    if leads_to(legs, order, level + 1, cell, at, to) { leg.reaches(corners, at, to) }
-  } by {
-    spec position = cell.in_file.along(axis)
-    spec offset = cell.in_block.along(axis)
-    prove is_corner(legs, order, level, at - position * leg.in_file, to - offset * leg.in_block)
-    prove any start in corners { leg.goes(start, position, offset, at, to) }
   }
 }
 
@@ -481,7 +440,6 @@ proof fn last_corners(
     is_same_byte(layout, pair.from, block, order, pair.to)
       == leg.reaches_byte(corners, pair.from, pair.to)
   } by {
-    leg_length(legs, layout, block, order, 3)
     prove leg.in_file == layout.cell.size()
     prove every byte in 0..leg.in_file {
       leg.reaches(corners, pair.from - byte, pair.to - byte)
