@@ -50,4 +50,5 @@
   404.
 - A cell has up to 256 bytes, an axis a million points, a grid 2^56 bytes, and a dataset 100,000
   files.
-- At each start, anything in DATA/arrays that no file refers to is deleted, unless the store is new.
+- An array is deleted only when its file is removed or uploaded again, or its upload fails. One that
+  the store doesn't know, as after a restore from an older backup, stays in DATA/arrays.

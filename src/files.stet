@@ -68,13 +68,12 @@ fn incompatible(field: Str, reason: error.Sentence) -> error.Error {
 }
 
 fn remove(caller: Staff<Text>, dataset: Name, file: Name) {
-  removed = database.change(caller, (state, _) => {
-    held = state.file(dataset, file).content
+  database.change(caller, (state, _) => {
+    if state.file(dataset, file).content is some(held) { state.loose.put(held.key, :dropped) }
     state.files.remove((dataset, file))
-    held
   })
 
-  if removed is some(content) { vault.discard(content.key) }
+  vault.discard_dropped()
 }
 
 // A file has no `sha256` until its bytes have been uploaded.

@@ -19,12 +19,17 @@ pub data Content { key: Text, sha256: Text, version: Int }
 // `id` tells a file from a later one with the same name. It has no content until it's uploaded.
 pub data File { id: Text, layout: Layout, content: Content? = none }
 
+// Why no file refers to an array: its upload is about to end, or its file has let go of it.
+pub type Loose = arriving | dropped
+
 pub type State {
   // A grid may take megabytes, so requests share it.
   pub datasets: store.Table<Text, Frozen<Grid>> = store.Table(),
   // By dataset and name. Each slice walks its dataset's rows, which Frozen keeps unpacked.
   pub files: store.Table<(Text, Text), Frozen<File>> = store.Table(),
   pub last_version: Int = 0,
+  // By key. These are the only arrays that the vault deletes.
+  pub loose: store.Table<Text, Loose> = store.Table(),
 }
 
 pub State is store.Tables
@@ -62,12 +67,6 @@ pub fn State.overlaps_another(self, dataset: Str, name: Str, layout: Layout) -> 
   false
 }
 
-pub fn State.is_unused(self) -> Bool { @datasets.size() == 0 and @last_version == 0 }
-
-pub fn State.keys_in_use(self) -> Set<Text> {
-  Set.of(@files.all().values().filter_map(file => file.content?.key))
-}
-
 // Every file fits its dataset's grid, no two share a cell, and no version is past the last one.
 pub spec fn State.is_valid(self) -> Bool {
   every dataset: Text {
@@ -91,7 +90,7 @@ pub proof fn new_state_is_valid() { claim State {}.is_valid() }
 pub State is saved_state.Stored {
   fn rules(before: State, after: State, edit tx: Tx) {
     // A new table won't compile until it's listed here.
-    State { datasets, files, last_version } = after
+    State { datasets, files, last_version, loose } = after
 
     is_fixed = datasets.all_changes(before.datasets, (_, was, now) => was is none or now is none)
     kept_is_fixed = tx.keeps_rule("a dataset's grid never changes", is_fixed)
@@ -127,6 +126,16 @@ pub State is saved_state.Stored {
 
     kept_is_in_order = tx.keeps_rule("new bytes get a new version", is_in_order)
     proved require kept_is_in_order
+
+    are_tracked = files.all_changes(before.files, (_, was, now) => {
+      if now?.content is some(content) and loose.has(content.key) { return false }
+      held = was?.content else return true
+      now?.content?.key == held.key or loose.has(held.key)
+    })
+
+    kept_are_tracked =
+      tx.keeps_rule("the array that a file lets go is loose, and its new one isn't", are_tracked)
+    proved require kept_are_tracked
 
     if not tx.skips_proof {
       proved require if before.is_valid() { after.is_valid() }

@@ -42,10 +42,17 @@ expect not is_allowed(state => state.files.put(("sea", "second"), file_at(1, "ke
 expect not is_allowed(state => state.files.put(("lake", "second"), file_at(1, "celsius")))
 expect not is_allowed(state => state.datasets.put("sea", Frozen.of(grid("kelvin"))))
 expect not is_allowed(state => state.datasets.remove("sea"))
+expect not is_allowed(state => state.files.remove(("sea", "first")))
+
+expect not is_allowed(state => {
+  state.files.put(("sea", "first"), uploaded("new-key", "abc", 1))
+  for key in ["key", "new-key"] { state.loose.put(key, :dropped) }
+})
 
 fn may_upload(sha256: Str, version: Int, last_version: Int) -> Bool {
   is_allowed(state => {
     state.files.put(("sea", "first"), uploaded("new-key", sha256, version))
+    state.loose.put("key", :dropped)
     state.last_version = last_version
   })
 }

@@ -16,8 +16,8 @@ pub fn add_routes(edit router: http.Router<Text>) {
 
 fn upload(caller: Staff<Text>, edit out: http.Stream, request: Request, dataset: Name, file: Name) {
   described = database.state().file(dataset, file)
-  saved = vault.save(described.layout.size(), () => out.next_chunk(request))
-  (stored, replaced) = database.change(caller, (state, _) => {
+  saved = vault.save(caller, described.layout.size(), () => out.next_chunk(request))
+  stored = database.change(caller, (state, _) => {
     attach(edit state, dataset, file, described.id, saved)
   }) catch e {
     // If the outcome is unknown, a row may refer to the bytes, so the next start has to decide.
@@ -25,18 +25,12 @@ fn upload(caller: Staff<Text>, edit out: http.Stream, request: Request, dataset:
     fail e
   }
 
-  if replaced is some(content) { vault.discard(content.key) }
+  vault.discard_dropped()
   out.send(http.json_of(200, files.summary(file, stored)))
 }
 
-// Returns the file as it now is, and what it held before.
-fn attach(
-  edit state: State,
-  dataset: Str,
-  name: Str,
-  id: Str,
-  saved: vault.Saved,
-) -> (File, Content?) {
+// Returns the file as it now is.
+fn attach(edit state: State, dataset: Str, name: Str, id: Str, saved: vault.Saved) -> File {
   file = state.file(dataset, name)
   if file.id != id {
     fail error.conflict("the file was described anew during the upload", code: "file_differs")
@@ -52,5 +46,7 @@ fn attach(
 
   stored = File { ..file.value, content: Content { key: saved.key, sha256: saved.sha256, version } }
   state.files.put((dataset, name), Frozen.of(stored))
-  (stored, file.content)
+  if file.content is some(held) { state.loose.put(held.key, :dropped) }
+  state.loose.remove(saved.key)
+  stored
 }

@@ -101,6 +101,26 @@ test "removing a file frees its bytes" {
   })
 }
 
+test "a file can be removed to make room on a full disk" {
+  with_described_file(() => {
+    _ = put_bytes("all", first)
+    scenarios.main_host().edit_disk(disk => disk.free_bytes = 0)
+    expect staff().delete("/datasets/sea/files/all").status() == 204
+    expect count_files_containing(first) == 0
+  })
+}
+
+test "whatever fails in a removal, the bytes stay just if the file does" {
+  with_described_file(() => {
+    _ = put_bytes("all", first)
+    reply = simulate(() => staff().delete("/datasets/sea/files/all"))
+    power_loss()
+    start([])
+    if reply.end is :status(204) { expect not is_listed_with(first) }
+    expect count_files_containing(first) == if is_listed_with(first) { 1 } else { 0 }
+  })
+}
+
 test "an upload isn't kept under a description that came after it began" {
   with_described_file(() => {
     slow = staff().with_slow_body(10s)

@@ -2,9 +2,12 @@
 // never changed, so whoever opens a key gets the bytes that they planned for, or nothing.
 import codec
 import error
+import file_changes
 import io
 import logging
 import sha256
+import server/http { Staff }
+import server/rules
 import ./state { database }
 
 pub data Saved { key: Text, sha256: Text }
@@ -13,24 +16,19 @@ fn folder() -> Path { "{database.upload_folder().path}/arrays" }
 
 fn path(key: Str) -> Path { "{folder()}/{key}" }
 
-// Makes the folder, and removes what a crash left there that no row refers to. An upload has no row
-// until it's complete, so this has to run before any request does.
+// Makes the folder, and clears up after a crash. That ends any upload, so this has to run before
+// requests do. An array that the store doesn't know stays, since the store may have been lost, or
+// restored from an older backup.
 pub fn prepare() {
   io.make_folders(folder())
-
-  // Arrays beside a store that has never been used mean that the store is lost, or yet to be
-  // restored.
-  if database.state().is_unused() { return }
-
-  in_use = database.state().keys_in_use()
-  for name in io.list_names(folder()) {
-    if not in_use.has(name) { io.remove(path(name)) }
-  }
+  _ = file_changes.remove_temps(folder())
+  io.sync(folder())
+  for key in database.state().loose.all().keys() { discard(key) }
 }
 
-// Saves the chunks that `source` returns. They're durable when this returns, and if they don't add
-// up to `size` bytes, nothing is saved.
-pub fn save(size: Int, source: fn() -> List<u8>? fails error.Error) -> Saved {
+// Saves the chunks that `source` returns as a loose array. They're durable when this returns, and
+// if they don't add up to `size` bytes, nothing is saved.
+pub fn save(by: Staff<Text>, size: Int, source: fn() -> List<u8>? fails error.Error) -> Saved {
   key = codec.hex(Random.bytes(16))
   var hash = sha256.Sha256.new(), received = 0
   io.save_with(path(key), add => {
@@ -44,15 +42,31 @@ pub fn save(size: Int, source: fn() -> List<u8>? fails error.Error) -> Saved {
     if received != size {
       fail error.bad_request("the description calls for {size} bytes", code: "wrong_size")
     }
-  })
+
+    // The file is a temporary one until this returns, so a crash can't leave an unknown array.
+    database.change(by, (state, _) => state.loose.put(key, :arriving))
+  }) catch io.Error(e) {
+    discard(key)
+    fail e
+  }
 
   Saved { key, sha256: codec.hex(hash.digest()) }
 }
 
-// Removes an array that no row refers to. If that fails, the next start tries again.
+// Deletes the arrays that files have let go.
+pub fn discard_dropped() {
+  for (key, why) in database.state().loose.all().to_list() {
+    if why == :dropped { discard(key) }
+  }
+}
+
+// Deletes a loose array. If that fails, the next start tries again.
 pub fn discard(key: Str) {
-  as_cleanup(() => io.remove(path(key))) catch e {
-    logging.warn("couldn't remove an unused array", [("reason", "{e.reason}")])
+  as_cleanup(() => {
+    io.remove(path(key))
+    database.change(rules.no_caller(), (state, _) => state.loose.remove(key))
+  }) catch e {
+    logging.warn("couldn't remove an unused array", [("reason", "{e}")])
   }
 }
 
