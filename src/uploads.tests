@@ -143,3 +143,15 @@ test "a server that starts without its store leaves the arrays alone" {
     expect count_files_containing(first) == 1
   })
 }
+
+test "a removal that's retried with its idempotency key spares a later file" {
+  with_described_file(() => {
+    retrying = staff().with_header("idempotency-key", "remove-the-first-one")
+    _ = put_bytes("all", first)
+    expect retrying.delete("/datasets/sea/files/all").status() == 204
+    _ = add_file("all", Sketch {})
+    _ = put_bytes("all", second)
+    expect retrying.delete("/datasets/sea/files/all").status() == 204
+    expect is_listed_with(second) and count_files_containing(second) == 1
+  })
+}
