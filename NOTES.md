@@ -35,6 +35,8 @@
   the fill value until its bytes are uploaded.
 - A dataset's grid and a file's description never change. Sending the same one again gets 204, and
   another gets 409. To correct one, remove it first.
+- A write that repeats an `idempotency-key` gets the first reply, and isn't done again. An upload of
+  bytes ignores the key.
 - An upload that's cut short has to be sent again from its start.
 - A range that reaches past the grid gives just the grid's points. One that has none gets 422.
 - A range of 360 degrees or more has each meridian once, from its western end. `180..-180` is one

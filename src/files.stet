@@ -67,13 +67,15 @@ fn incompatible(field: Str, reason: error.Sentence) -> error.Error {
   error.with_field(error.conflict(reason, code: "incompatible_grid"), field)
 }
 
-fn remove(caller: Staff<Text>, dataset: Name, file: Name) {
-  database.change(caller, (state, _) => {
+fn remove(caller: Staff<Text>, request: Request, dataset: Name, file: Name) -> Response {
+  response = database.write(request, caller, (state, _) => {
     if state.file(dataset, file).content is some(held) { state.loose.put(held.key, :dropped) }
     state.files.remove((dataset, file))
+    http.empty(204)
   })
 
   vault.discard_dropped()
+  response
 }
 
 // A file has no `sha256` until its bytes have been uploaded.
