@@ -258,3 +258,14 @@ test "a link doesn't carry over to another grid of the same name" {
     expect anonymous().get(url).status() == 410
   })
 }
+
+test "a grid of 1/112 degree has the edges of a region, and takes a file that runs southward" {
+  scenes.with_server(() => {
+    northward = `{"start":-90,"step":0.008928571428571428,"count":20161}`
+    expect scenes.declare(Sketch { latitude: northward }).status() == 201
+    expect ask("latitude=0..1").int_at("shape.2") == 113
+
+    southward = `{"start":90,"step":-0.008928571428571428,"count":20161}`
+    expect add_file("all", Sketch { latitude: southward }).status() == 201
+  })
+}
