@@ -23,9 +23,11 @@
    cut short is never served.
 
 ## Other rules
-- Degrees are rounded to the nearest microarcsecond, depths to a micrometer and times to a
-  microsecond, and then have to match exactly. A step is rounded before it's multiplied, so write
-  1/12 with ten places or more.
+- Degrees are rounded to the nearest microarcsecond, depths to the nearest micrometer and times down
+  to a microsecond, and then have to match exactly.
+- A step that's a whole number of those units, as far as its digits go, is taken as that number, so
+  write 1/12 with ten places or more. Any other is multiplied as it's written, so give 1/112 all of its
+  digits. A step in time is rounded to a microsecond.
 - Latitudes are from -90 to 90, longitudes from -720 to 720, depths within 100 km of the surface, and
   times in the years 0 to 9999.
 - A grid's values may come in any order, and are sorted. None may repeat, so a grid or a file can't

@@ -64,6 +64,16 @@ pub fn Axis.to_units(self, number: F64) -> Coordinate? {
 
 pub fn Axis.to_number(self, coordinate: Coordinate) -> F64 { F64(coordinate) / F64(@scale()) }
 
+// Whether a number is a whole count of units, to as many decimal places as it's written with. So
+// 0.0833333333 degrees is. Past 13 places, the difference of two longitudes is only a float's
+// noise.
+pub fn Axis.is_whole(self, number: F64) -> Bool {
+  nearest = @to_number(@to_units(number) else return false)
+  var places = 0
+  while places < 13 and number.to_fixed(places).to_float() != number { places += 1 }
+  (number - nearest).abs() < (0.1).powi(places)
+}
+
 expect Axis.longitude.to_units(0.08333333333333333) == degree / 12
 expect Axis.longitude.to_number(degree / 10) == 0.1
 expect Axis.depth.to_units(1e300) is none

@@ -52,10 +52,20 @@ pub fn CellJson.to_cell(self) -> Cell {
 pub fn AxesJson.coordinates(self, axis: Axis) -> List<Coordinate> {
   match axis {
     :time => expand(axis, @time, stamp => stamp.moment().micros())
-    :depth => expand(axis, @depth, number => axis.to_units(number))
-    :latitude => expand(axis, @latitude, number => axis.to_units(number))
-    :longitude => expand(axis, @longitude, number => axis.to_units(number))
+    :depth => expand_numbers(axis, @depth)
+    :latitude => expand_numbers(axis, @latitude)
+    :longitude => expand_numbers(axis, @longitude)
   }
+}
+
+fn expand_numbers(axis: Axis, given: AxisJson<F64>) -> List<Coordinate> {
+  // If a step such as 1/112 of a degree were rounded, its error would grow with each point.
+  if given is AxisJson { values: none, start: some(start), step: some(step), count: some(count) }
+      and not axis.is_whole(step) {
+    return List.filled_by(count, i => checked(axis, axis.to_units(start + F64(i) * step)))
+  }
+
+  expand(axis, given, number => axis.to_units(number))
 }
 
 fn expand<T>(axis: Axis, given: AxisJson<T>, to_units: fn(T) -> Int?) -> List<Coordinate> {
