@@ -228,7 +228,7 @@ test "an array that's lost or cut short on the disk is an error, and isn't serve
   with_files(() => {
     path = array_path("west")
     if is_lost { scenarios.remove_file(path) } else { scenarios.write_file(path, "w0w1w") }
-    expect anonymous().get(link(pacific)).status() == if is_lost { 503 } else { 500 }
+    expect anonymous().get(link(pacific)).status() == 500
   })
 }
 
