@@ -47,8 +47,8 @@
 - A slice's link doesn't expire, but gets 404 once its dataset has been removed.
 - If a file is uploaded again or removed during a download that still needs it, the response is cut
   short. If it hasn't begun, it gets 410, or 503 if the bytes are the same and a retry will work.
-- A download gets 503 if one of its arrays is missing from the disk, and 500 if one is too short. If
-  the response has already begun, it's cut short instead.
+- A download gets 500 if one of its arrays is missing from the disk, or too short. If the response has
+  already begun, it's cut short instead.
 - A request for several byte ranges at once gets the whole slice.
 - A name has up to 200 letters, digits, `-`, `_` and `.`, and doesn't begin with `.`. Any other gets
   404.

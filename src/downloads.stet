@@ -62,6 +62,7 @@ fn download(
     // response has begun, any failure cuts it short, which the client can see.
     now = look_up(request, dataset, query, id)
     if now.sources != slice.sources { fail error.unavailable("a file was uploaded again") }
+    if e.reason == :missing { fail error.other("a stored array is lost: {e}") }
     fail e
   }
 }

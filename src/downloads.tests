@@ -205,7 +205,7 @@ test "a download that begins as the same bytes are uploaded again gets 503, and 
     (url, since) = (link(pacific), scenarios.checkpoint())
     reply = get_during(url, () => { expect put_bytes("west", "w0w1w2w3").status() == 200 })
     expect is_refused(reply, 503, "unavailable") and reply.header("retry-after") == "1"
-    expect since.was_logged("a file was uploaded again")  // A lost array gets 503 too.
+    expect since.was_logged("a file was uploaded again")
     expect anonymous().get(url).body == "e0..e1w2"
   })
 }
