@@ -232,6 +232,23 @@ test "an array that's lost or cut short on the disk is an error, and isn't serve
   })
 }
 
+test "other requests are answered while downloads wait for a disk that hangs" {
+  with_files(() => {
+    url = link(pacific)
+    set_disk_fault(:stalled(array_path("east")))
+    (replies, _) = tasks.all(
+      () => tasks.map_index(16, _ => anonymous().get(url)),  // That's enough to reach every core.
+      () => {
+        wait(1s)
+        expect anonymous().with_timeout(1s).get("/datasets").end is :status(200)
+        set_disk_fault(:ok)
+      },
+    )
+
+    expect replies.all(reply => reply.body == "e0..e1w2")
+  })
+}
+
 test "whatever fails, a download that completes has the right bytes" {
   with_files(() => {
     url = link(pacific)
