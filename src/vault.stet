@@ -1,6 +1,7 @@
 // The folder that holds the uploaded arrays. Each upload gets a random key as its name, and is
 // never changed, so whoever opens a key gets the bytes that they planned for, or nothing.
 import codec
+import cores
 import error
 import file_changes
 import io
@@ -83,9 +84,16 @@ pub fn Reader.read_at(edit self, key: Str, at: Int, edit into: [u8]) {
     }
   }
 
-  if not (@open is some((open_key, _)) and open_key == key) { @open = (key, io.open(path(key))) }
+  if not (@open is some((open_key, _)) and open_key == key) { @open = (key, open(path(key))) }
   (_, file) = @open else panic("it has just been opened")
   if file.read_at(at, edit into) != into.size {
     fail error.other("a stored array is shorter than its description")
+  }
+}
+
+// A disk that hangs holds up only this download, and not every request on its core.
+fn open(array: Path) -> io.File {
+  cores.without_blocking(() => io.open(array)) catch cores.Interrupted(_) {
+    fail error.stopped("the download was canceled")
   }
 }
