@@ -2,7 +2,7 @@
 import server/scenarios { Reply, TestClient, as_user }
 import ./main
 
-const token = "a-token-for-these-tests"
+pub const token = "a-token-for-these-tests"
 
 pub fn with_server(scene: fn()) { with_server_on([], scene) }
 

@@ -44,6 +44,30 @@ test "an upload of the wrong size leaves nothing behind" {
   })
 }
 
+// Sends an upload as it's written, from its last header on, and returns the response.
+fn put_raw(rest: Str) -> Text {
+  head = "PUT /datasets/sea/files/all/data HTTP/1.1\r\nhost: localhost"
+  request = "{head}\r\nauthorization: Bearer {scenes.token}\r\n{rest}"
+  scenarios.write_bytes("uploader", request, 5s).bytes().utf8_lossy()
+}
+
+test "an upload that announces the wrong size is refused before its bytes are sent" {
+  size = first.size + each(-1, 1)
+  with_described_file(() => {
+    expect put_raw("content-length: {size}\r\n\r\n").contains("wrong_size")
+  })
+}
+
+test "an upload that announces no size is kept only if it has the right one" {
+  size = first.size + each(-1, 0, 1)
+  with_described_file(() => {
+    bytes = "{first}!"[..size]
+    response = put_raw("transfer-encoding: chunked\r\n\r\n{size.hex(1)}\r\n{bytes}\r\n0\r\n\r\n")
+    expect response.contains("wrong_size") == (bytes != first)
+    expect count_files_containing("first!") == if bytes == first { 1 } else { 0 }
+  })
+}
+
 test "an upload needs staff and a description" {
   with_described_file(() => {
     expect anonymous().call_with_bytes("PUT", "/datasets/sea/files/all/data", first).status() == 401
