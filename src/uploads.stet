@@ -16,7 +16,12 @@ pub fn add_routes(edit router: http.Router<Text>) {
 
 fn upload(caller: Staff<Text>, edit out: http.Stream, request: Request, dataset: Name, file: Name) {
   described = database.state().file(dataset, file)
-  saved = vault.save(caller, described.layout.size(), () => out.next_chunk(request))
+  size = described.layout.size()
+  if request.header("content-length")?.to_int() is some(announced) and announced != size {
+    fail vault.wrong_size(size)
+  }
+
+  saved = vault.save(caller, size, () => out.next_chunk(request))
   stored = database.change(caller, (state, _) => {
     attach(edit state, dataset, file, described.id, saved)
   }) catch e {

@@ -40,9 +40,7 @@ pub fn save(by: Staff<Text>, size: Int, source: fn() -> List<u8>? fails error.Er
       add(chunk)
     }
 
-    if received != size {
-      fail error.bad_request("the description calls for {size} bytes", code: "wrong_size")
-    }
+    if received != size { fail wrong_size(size) }
 
     // The file is a temporary one until this returns, so a crash can't leave an unknown array.
     database.change(by, (state, _) => state.loose.put(key, :arriving))
@@ -52,6 +50,10 @@ pub fn save(by: Staff<Text>, size: Int, source: fn() -> List<u8>? fails error.Er
   }
 
   Saved { key, sha256: codec.hex(hash.digest()) }
+}
+
+pub fn wrong_size(expected: Int) -> error.Error {
+  error.bad_request("the description calls for {expected} bytes", code: "wrong_size")
 }
 
 // Deletes the arrays that files have let go.
