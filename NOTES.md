@@ -9,6 +9,15 @@
   so neither does: a file that overlaps another is refused.
 - **What makes grids compatible?** A dataset declares one grid, and a file has to be a box cut from
   it, with the same cell size, format and fill value. Nothing is ever interpolated or converted.
+- **Should nearly equal coordinates match?** They don't, so a file whose coordinates were kept as
+  float32, as is usual in NetCDF, doesn't fit a grid that was declared with a step of 1/12. A tolerance
+  would let it in, but would also join grids that differ by less than that.
+- **Should a query's unknown fields be refused?** They're ignored, so `lon=` in place of `longitude=`
+  selects every longitude.
+- **Should stored arrays be checked for damage?** They aren't, so bytes that change on the disk are
+  served. A check would need a checksum for each part of a file.
+- **Should there be a limit on one caller?** There's none. A download holds about 2 MB while its client
+  is slow, or 7 MB with 100,000 files, and once memory is short, new ones get 503.
 
 ## Rules that must always hold
 1. Every cell that I get has exactly the bytes that were stored for its coordinate, and a cell that
@@ -43,7 +52,6 @@
 - A range that reaches past the grid gives just the grid's points. One that has none gets 422.
 - A range of 360 degrees or more has each meridian once, from its western end. `180..-180` is one
   meridian.
-- A query's unknown fields are ignored, so `lon=` in place of `longitude=` selects every longitude.
 - A slice's link doesn't expire, but gets 404 once its dataset has been removed.
 - If a file is uploaded again or removed during a download that still needs it, the response is cut
   short. If it hasn't begun, it gets 410, or 503 if the bytes are the same and a retry will work.
