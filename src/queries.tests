@@ -71,3 +71,85 @@ test "a link that was given out keeps its bytes, whatever a download tool adds t
     }
   })
 }
+
+// Each value narrows the example's axis to `count` points, or reverses its order.
+table Known | value: Str                      | count: Int {
+  time      | "2026-01-01..2026-01-05"        | 5
+  depth     | "10"                            | 1
+  latitude  | "0..30"                         | 2
+  longitude | "80..-100"                      | 2
+  order     | "longitude,latitude,depth,time" | 0
+}
+
+type Stray = Text where it.size <= 12 and Known.from_name(it) is none
+type Spelling = exact | encoded | capitals | cut_short | followed_by(Stray) | other(Stray)
+type Given = value | nonsense | empty | no_equals_sign
+data Field { known: Known, spelling: Spelling, given: Given }
+
+fn Field.name(self) -> Text {
+  match @spelling {
+    :exact | :encoded => @known.name
+    :capitals => @known.name.upper_ascii()
+    :cut_short => @known.name[..3]
+    :followed_by(text) => "{@known.name}{text}"
+    :other(text) => text
+  }
+}
+
+fn Field.written(self) -> Text {
+  name = if @spelling is :encoded {
+    @name().bytes.map(byte => "%{Int(byte).hex(2)}").join("")
+  } else {
+    @name().percent_encode()
+  }
+
+  match @given {
+    :value => "{name}={@known.value}"
+    :nonsense => "{name}=nonsense"
+    :empty => "{name}="
+    :no_equals_sign => name
+  }
+}
+
+// The slice has to be what these fields ask for, with the other axes whole.
+fn check_obeyed(slice: Reply, fields: [Field]) {
+  expect slice.status() == 200
+  var order = [(Known.time, 365), (Known.depth, 3), (Known.latitude, 3), (Known.longitude, 4)]
+  if fields.any(field => field.known == :order) { order.reverse() }
+  for i, (axis, whole) in order {
+    count = if fields.any(field => field.known == axis) { axis.count } else { whole }
+    expect slice.text_at("order.{i}") == axis.name and slice.int_at("shape.{i}") == count
+  }
+}
+
+fn check_obeyed_or_refused(written: [Field]) {
+  reply = ask(written.map(field => field.written()).join("&"))
+  fields = written.filter(field => field.written() != "")
+  at_fault = fields.filter(field => {
+    field.name() != field.known.name
+      or field.given != :value
+      or fields.count(other => other.name() == field.name()) > 1
+  })
+
+  if at_fault.is_empty() {
+    check_obeyed(reply, fields)
+  } else {
+    expect reply.status() == 400 and at_fault.any(field => field.name() == reply.text_at("field"))
+  }
+}
+
+type Fields = List<Field> where it.size <= 4
+
+test "every field of a query is obeyed or refused" (sound: Set<Known>, drawn: Fields) {
+  with_example(() => {
+    // Drawn fields are seldom all right, so each one is also tried among some that are.
+    check_obeyed_or_refused(drawn)
+    others = sound.map(known => Field { known, spelling: :exact, given: :value })
+    check_obeyed_or_refused(others)
+    for field in drawn {
+      for at in 0..=others.size {
+        check_obeyed_or_refused(others[..at] + [field] + others[at..])
+      }
+    }
+  })
+}
