@@ -12,8 +12,6 @@
 - **Should nearly equal coordinates match?** They don't, so a file whose coordinates were kept as
   float32, as is usual in NetCDF, doesn't fit a grid that was declared with a step of 1/12. A tolerance
   would let it in, but would also join grids that differ by less than that.
-- **Should a query's unknown fields be refused?** They're ignored, so `lon=` in place of `longitude=`
-  selects every longitude.
 - **Should stored arrays be checked for damage?** They aren't, so bytes that change on the disk are
   served. A check would need a checksum for each part of a file.
 - **Should there be a limit on one caller?** There's none. A download holds about 2 MB while its client
@@ -30,6 +28,8 @@
 5. Asking for one bay reads only that bay's bytes, and the short gaps between them.
 6. Only staff change the data. An upload that was acknowledged survives a crash, and one that was
    cut short is never served.
+7. When I ask for a slice, every field of my query is either obeyed or refused.
+8. A link that I already have gives the same bytes as before, for as long as its files are there.
 
 ## Other rules
 - Degrees are rounded to the nearest microarcsecond, depths to the nearest micrometer and times down
@@ -49,6 +49,8 @@
 - A write that repeats an `idempotency-key` gets the first reply, and isn't done again. An upload of
   bytes ignores the key.
 - An upload that's cut short has to be sent again from its start.
+- A field that's sent twice in a slice's query gets 400. If several fields are at fault, the reply
+  names any one of them. A bare `?` or a spare `&` is no field, but `=5` is one whose name is empty.
 - A range that reaches past the grid gives just the grid's points. One that has none gets 422.
 - A range of 360 degrees or more has each meridian once, from its western end. `180..-180` is one
   meridian.

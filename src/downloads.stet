@@ -15,12 +15,21 @@ import ./state { Name, database }
 import ./vault
 
 pub fn add_routes(edit router: http.Router<Text>) {
-  router.read("GET /datasets/:dataset/slice", describe)
+  router.with_errors(name_the_field, group => group.read("GET /datasets/:dataset/slice", describe))
 
   // A block of scattered cells may take many reads before anything is sent. They yield as they go.
   router.with(http.Options { cpu: 10s }, group => {
     group.stream("GET /datasets/:dataset/slice/:id", download)
   })
+}
+
+data InvalidJson is Json { error: Text = "invalid", message: Text, field: Text }
+
+// The server's usual reply leaves out `field` if its name is empty, as in `?=5`.
+fn name_the_field(_: Request, failure: error.Error) -> Response {
+  if failure.code != "invalid" { fail failure }
+  field = error.field_of(failure)
+  http.json(failure.status, json.encode(InvalidJson { message: failure.public_message(), field }))
 }
 
 data SliceJson is Json {
@@ -33,7 +42,9 @@ data SliceJson is Json {
   files: List<Text>,
 }
 
-fn describe(_: Anyone, request: Request, dataset: Name, query: Query) -> Response {
+fn describe(_: Anyone, request: Request, dataset: Name, asked: http.Later<Query>) -> Response {
+  queries.check_fields(request)
+  query = asked.read()
   database.read(request, state => {
     slice = slices.latest(state, dataset, query)
     http.json_of(200, SliceJson {
@@ -48,6 +59,7 @@ fn describe(_: Anyone, request: Request, dataset: Name, query: Query) -> Respons
   })
 }
 
+// This doesn't check the query's fields, since download tools add their own. The id pins the slice.
 fn download(
   _: Anyone,
   edit out: http.Stream,

@@ -1,5 +1,6 @@
 // The query string that names a slice, as in ?longitude=170..-170&depth=0&time=2026-01-01.
 import time
+import url
 import server/http
 import ./axes { Axis, Coordinate, PerAxis, per_axis }
 import ./descriptions { invalid }
@@ -14,6 +15,19 @@ pub data Query is http.Query {
   latitude: Text?,
   longitude: Text?,
   order: Text?,
+}
+
+// Refuses the fields that reading a Query would drop: one that it doesn't have, or with no value.
+pub fn check_fields(request: http.Request) {
+  for field in url.parse_query(request.target().cut('?').1 else "") {
+    if Axis.from_name(field.name) is none and field.name != "order" {
+      fail invalid(field.name, "isn't one of longitude, latitude, depth, time and order")
+    }
+
+    if field.value.is_empty() {
+      fail invalid(field.name, "must have a value, or be left out")
+    }
+  }
 }
 
 fn Query.along(self, axis: Axis) -> Text? {

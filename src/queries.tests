@@ -36,6 +36,7 @@ test "an unknown field is refused, with a list of the known ones" {
 
     expect is_invalid(ask("Longitude=0"), "Longitude")
     expect is_invalid(ask("time=2026-01-01&stride="), "stride")
+    expect is_invalid(ask("=5"), "") and is_invalid(ask("="), "")
   })
 }
 
@@ -44,6 +45,7 @@ test "a field with no value is refused" {
     expect is_invalid(ask("depth=&time=2026-01-01"), "depth")
     expect is_invalid(ask("depth&time=2026-01-01"), "depth")
     expect is_invalid(ask("order="), "order")
+    expect is_invalid(ask("depth=10&depth="), "depth")
   })
 }
 
