@@ -30,6 +30,7 @@
    cut short is never served.
 7. When I ask for a slice, every field of my query is either obeyed or refused.
 8. A link that I already have gives the same bytes as before, for as long as its files are there.
+9. Bytes that lie close together in a file are fetched together.
 
 ## Other rules
 - Degrees are rounded to the nearest microarcsecond, depths to the nearest micrometer and times down
@@ -54,6 +55,8 @@
 - A range that reaches past the grid gives just the grid's points. One that has none gets 422.
 - A range of 360 degrees or more has each meridian once, from its western end. `180..-180` is one
   meridian.
+- Wanted bytes with up to 4 KiB between them are fetched in one read, of up to 1 MiB, if they're in the
+  same block. A block is a box of the slice with up to 131,072 cells and 1 MiB.
 - A slice's link doesn't expire, but gets 404 once its dataset has been removed.
 - If a file is uploaded again or removed during a download that still needs it, the response is cut
   short. If it hasn't begun, it gets 410, or 503 if the bytes are the same and a retry will work.

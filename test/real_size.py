@@ -99,6 +99,31 @@ def check_bay(server, longitudes):
     assert read <= stored + 4096  # The request counts too.
 
 
+def check_merged_reads(server):
+    """The slice wants 12,800 pieces of 244 bytes, with 780 bytes between each and the next."""
+    axes = {
+        "time": {"values": ["2026-01-01T12:00:00Z"]},
+        "depth": {"start": 0, "step": 10, "count": 50},
+        "latitude": {"start": 40, "step": 1 / 12, "count": 256},
+        "longitude": {"start": -20, "step": 1 / 12, "count": 256},
+    }
+    put_json("/datasets/shelf", {"cell": CELL, "axes": axes})
+    put_json("/datasets/shelf/files/all", {"cell": CELL, "order": list(axes), "axes": axes})
+    call("PUT", "/datasets/shelf/files/all/data", 200, array("I", range(50 * 256 * 256)).tobytes())
+
+    strip = describe("longitude=-10..-5", "shelf")
+    assert strip["shape"] == [1, 50, 256, 61]
+    expected = array("I", (row * 256 + x for row in range(50 * 256) for x in range(120, 181))).tobytes()
+    for first, status, headers in [(0, 200, {}), (100_001, 206, {"range": "bytes=100001-"})]:
+        # As for a bay, measure a second download.
+        for _ in range(2):
+            before = counter(server, "io", "syscr")
+            assert call("GET", strip["url"], status, headers=headers).read() == expected[first:]
+        reads = counter(server, "io", "syscr") - before
+        print(f"12,800 nearby pieces, from byte {first}, took {reads} reads")
+        assert reads <= 100
+
+
 def digest(*replies):
     found = hashlib.sha256()
     for reply in replies:
@@ -163,6 +188,7 @@ if __name__ == "__main__":
         server = start()
         check_bay(server, "177..-178")  # the seam of the grid, and of one file
         check_bay(server, "-2..3")  # the seam of the other file
+        check_merged_reads(server)
         check_whole_grid(server)
         check_removal_during_download()
         check_longest_axes()
