@@ -1,21 +1,7 @@
 # Notes
 
 ## Open questions
-- **Who may read?** The spec says that staff upload and that "a caller" asks for slices. So every
-  change needs a staff token, and anyone who can reach the server may read.
-- **What is "cell size"?** It's taken as the bytes in one cell. The spacing of the cells is part of
-  each axis's description.
-- **Which file wins where two overlap?** The spec speaks of "the bytes stored for that coordinate",
-  so neither does: a file that overlaps another is refused.
-- **What makes grids compatible?** A dataset declares one grid, and a file has to be a box cut from
-  it, with the same cell size, format and fill value. Nothing is ever interpolated or converted.
-- **Should nearly equal coordinates match?** They don't, so a file whose coordinates were kept as
-  float32, as is usual in NetCDF, doesn't fit a grid that was declared with a step of 1/12. A tolerance
-  would let it in, but would also join grids that differ by less than that.
-- **Should stored arrays be checked for damage?** They aren't, so bytes that change on the disk are
-  served. A check would need a checksum for each part of a file.
-- **Should there be a limit on one caller?** There's none. A download holds about 2 MB while its client
-  is slow, or 7 MB with 100,000 files, and once memory is short, new ones get 503.
+None.
 
 ## Rules that must always hold
 1. Every cell that I get has exactly the bytes that were stored for its coordinate, and a cell that
@@ -33,6 +19,8 @@
 9. Bytes that lie close together in a file are fetched together.
 
 ## Other rules
+- A cell's `size` is the bytes in one cell. The spacing of the cells is part of each axis's description.
+- Nothing is ever interpolated or converted to make a file fit its dataset's grid.
 - Degrees are rounded to the nearest microarcsecond, depths to the nearest micrometer and times down
   to a microsecond, and then have to match exactly.
 - A step that's a whole number of those units, as far as its digits go, is taken as that number, so
@@ -62,6 +50,8 @@
   short. If it hasn't begun, it gets 410, or 503 if the bytes are the same and a retry will work.
 - A download gets 500 if one of its arrays is missing from the disk, or too short. If the response has
   already begun, it's cut short instead.
+- A download holds about 2 MB while its client is slow, or 7 MB with 100,000 files. Once memory is
+  short, new ones get 503.
 - A request for several byte ranges at once gets the whole slice.
 - A name has up to 200 letters, digits, `-`, `_` and `.`, and doesn't begin with `.`. Any other gets
   404.
