@@ -1,13 +1,17 @@
 # Notes
 
 ## Open questions
-None.
+- Should `~` refuse a value in a wide hole inside an axis? A dataset lists its values sorted, so a
+  regional grid that's declared as 170, 180 and -170 has its ends at -170 and 180, and the rest of the
+  globe lies between two of its points. There `longitude=~0` gets -170. Declared as 170, 180 and 190,
+  it gets 422. For now only the listed ends refuse a value, and README.md tells staff how to number
+  such a grid.
 
 ## Rules that must always hold
 1. Every cell that I get has exactly the bytes that were stored for its coordinate, and a cell that
    no file holds has the declared fill value.
-2. I get every grid point inside the ranges that I asked for and no other, even across the seam,
-   and the description says which is which.
+2. I get every grid point inside the ranges that I asked for, but for those that my stride skips, and
+   no other, even across the seam, and the description says which is which.
 3. Any range of a slice equals the same range of the full download, even if files have come or gone
    in between. If that can't be done, I'm refused.
 4. Files with incompatible grids are never combined, and no cell is held by two files.
@@ -17,6 +21,10 @@ None.
 7. When I ask for a slice, every field of my query is either obeyed or refused.
 8. A link that I already have gives the same bytes as before, for as long as its files are there.
 9. Bytes that lie close together in a file are fetched together.
+10. A thinned slice is exactly the slice that I'd get without `stride`, with the skipped points left
+    out.
+11. When I ask for the nearest point, no point of that axis is nearer than the one I get.
+12. Skipped cells aren't read, except in a short gap between kept ones.
 
 ## Other rules
 - A cell's `size` is the bytes in one cell. The spacing of the cells is part of each axis's description.
@@ -43,8 +51,15 @@ None.
 - A range that reaches past the grid gives just the grid's points. One that has none gets 422.
 - A range of 360 degrees or more has each meridian once, from its western end. `180..-180` is one
   meridian.
+- With `~`, a tie goes to the earlier, shallower, southern or western point. That's settled before the
+  value is held against an end, so a tie between the two ends of a grid's longitudes gets 422 if the
+  point to its west is too far.
+- An axis's ends are its lowest and highest values. On an axis of one point, `~` takes only that
+  point's own value, or another number for the same meridian.
+- A stride's N may have leading zeros. A query that can't be read gets 400, even if it would also get
+  422.
 - Wanted bytes with up to 4 KiB between them are fetched in one read, of up to 1 MiB, if they're in the
-  same block. A block is a box of the slice with up to 131,072 cells and 1 MiB.
+  same block. A block is a box of the slice with up to 131,072 kept cells and 1 MiB.
 - A slice's link doesn't expire, but gets 404 once its dataset has been removed.
 - If a file is uploaded again or removed during a download that still needs it, the response is cut
   short. If it hasn't begun, it gets 410, or 503 if the bytes are the same and a retry will work.
