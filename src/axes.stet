@@ -31,6 +31,7 @@ pub type Coordinate = Int where -(1 << 60) <= it <= 1 << 60
 pub const second = 1_000_000
 pub const meter = 1_000_000
 pub const degree = 3_600_000_000
+pub const half_turn = 180 * degree
 pub const full_turn = 360 * degree
 
 // Numbers a longitude's meridian so that it's at `west` or less than a turn east of it.

@@ -1,4 +1,4 @@
-// The query string that names a slice, as in ?longitude=170..-170&depth=0&time=2026-01-01.
+// The query string that names a slice, as in ?longitude=170..-170&depth=~0&time=2026-01-01.
 import time
 import url
 import server/http
@@ -6,7 +6,7 @@ import ./axes { Axis, Coordinate, PerAxis, per_axis }
 import ./descriptions { invalid }
 import ./grids { Grid }
 import ./layouts { Order }
-import ./selection { Range }
+import ./selection { Choice, Range }
 
 // An axis that's left out is taken whole. `order` is the storage order of the slice.
 pub data Query is http.Query {
@@ -40,10 +40,10 @@ pub fn Query.encoded(self) -> Text {
   pairs.join("&")
 }
 
-pub fn Query.ranges(self, grid: Grid) -> PerAxis<Range> {
+pub fn Query.choices(self, grid: Grid) -> PerAxis<Choice> {
   per_axis(axis => match @along(axis) {
-    some(text) => parse_range(axis, text)
-    none => selection.whole_axis(grid.axes.along(axis))
+    some(text) => parse_choice(axis, text)
+    none => Choice.within(selection.whole_axis(grid.axes.along(axis)))
   })
 }
 
@@ -56,6 +56,17 @@ fn parse_order(names: Str) -> Order? {
   var order = List<Axis>()
   for name in names.split(',') { order.push(try Axis.from_name(name)) }
   Order.of(order)
+}
+
+fn parse_choice(axis: Axis, text: Str) -> Choice {
+  if not text.has('~') { return :within(parse_range(axis, text)) }
+  if text.strip_prefix("~") is some(value) and not value.is_empty() and not value.contains("..") {
+    // The middle of a date is its noon.
+    Range { from, to } = parse_value(axis, value)
+    return :near(from + (to + 1 - from) / 2)
+  }
+
+  fail invalid(axis.name, "can have ~ only before a single value")
 }
 
 // Reads FROM..TO, or one value that stands for both.
@@ -88,6 +99,8 @@ fn parse_time(text: Str) -> Range {
   Range { from: moment.micros(), to: moment.micros() }
 }
 
+expect parse_choice(:time, "~1970-01-01") == :near(43_200 * axes.second)
+expect parse_choice(:depth, "~-.0000006") == :near(-1)
 expect parse_range(:depth, "-.5..1e1") == Range { from: -500_000, to: 10_000_000 }
 expect parse_range(:time, "1970-01-01") == Range { from: 0, to: 86_400 * axes.second - 1 }
 expect parse_range(:time, "1970-01-01T01:00:00+01:00") == Range { from: 0, to: 0 }

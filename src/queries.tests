@@ -155,3 +155,75 @@ test "every field of a query is obeyed or refused" (sound: Set<Known>, drawn: Fi
     }
   })
 }
+
+fn bytes_of(slice: Reply) -> Text { anonymous().get(slice.text_at("url")).body }
+
+fn values(slice: Reply, axis: Str) -> Text { slice.json_at("axes.{axis}.values") }
+
+fn is_empty(reply: Reply, field: Str) -> Bool {
+  is_refused(reply, 422, "empty_slice") and reply.text_at("field") == field
+}
+
+const new_year_noon = `["2026-01-01T12:00:00Z"]`
+
+test "~ takes the nearest point, and numbers its longitude within half a turn of the value" {
+  with_example(() => {
+    for (asked, given, bytes) in [(170, 180, "a2"), (-170, -180, "a2"), (350, 360, "a0")] {
+      slice = ask("longitude=~{asked}&latitude=~22&depth=~0&time=~2026-01-01")
+      expect slice.json_at("shape") == "[1,1,1,1]" and values(slice, "time") == new_year_noon
+      expect values(slice, "depth") == "[0.5]" and values(slice, "latitude") == "[30]"
+      expect values(slice, "longitude") == "[{given}]" and bytes_of(slice) == bytes
+    }
+  })
+}
+
+test "a tie goes to the earlier, shallower, southern or western point" {
+  with_example(() => {
+    for (asked, given, bytes) in [(135, 90, "b1"), (-135, -180, "b2")] {
+      slice = ask("longitude=~{asked}&latitude=~15&depth=~5.25&time=~2026-01-02T00:00:00Z")
+      expect values(slice, "time") == new_year_noon
+      expect values(slice, "depth") == "[0.5]" and values(slice, "latitude") == "[0]"
+      expect values(slice, "longitude") == "[{given}]" and bytes_of(slice) == bytes
+    }
+  })
+}
+
+test "~ takes the nearest point even if no file holds it" {
+  with_example(() => {
+    slice = ask("longitude=0&latitude=~-16&depth=~0&time=%7E2026-01-01")
+    expect values(slice, "latitude") == "[-30]" and slice.json_at("files") == "[]"
+    expect bytes_of(slice) == ".."
+  })
+}
+
+test "~ reaches past an end by half of the last gap, and no further" {
+  with_example(() => {
+    expect values(ask("latitude=~45"), "latitude") == "[30]"
+    expect values(ask("depth=~295"), "depth") == "[200]"
+    expect values(ask("time=~2027-01-01T00:00:00Z"), "time") == `["2026-12-31T12:00:00Z"]`
+    for query in ["latitude=~45.001", "depth=~296", "time=~2027-01-01", "depth=~-4.250001"] {
+      expect is_empty(ask(query), query.cut('=').0)
+    }
+  })
+}
+
+test "a mooring outside a regional grid doesn't get its edge" {
+  scenes.with_server(() => {
+    expect scenes.declare(Sketch { longitude: `{"values":[170,180,190]}` }).status() == 201
+    expect values(ask("longitude=~-165"), "longitude") == "[-170]"
+    expect is_empty(ask("longitude=~-164"), "longitude")
+    expect is_empty(ask("longitude=~0"), "longitude")
+  })
+}
+
+test "a ~ with no value, a bad one or a range is refused" {
+  with_example(() => {
+    for value in ["~", "~0..10", "0..~10", "~0..~10", "~0..0", "~~0", "0~", "~deep", "~1e9"] {
+      expect is_invalid(ask("depth={value}"), "depth")
+    }
+
+    expect is_invalid(ask("time=~"), "time")
+    expect is_invalid(ask("time=~2026-01-01..2026-01-02"), "time")
+    expect is_invalid(ask("time=~2030-01-01&latitude=~91"), "latitude")
+  })
+}

@@ -1,10 +1,13 @@
-// Which of a grid's points lie in the ranges that a caller names.
+// Which of a grid's points lie in the ranges that a caller names, or nearest to their values.
 import ./arcs { Arc }
-import ./axes { Axis, Coordinate, PerAxis, full_turn }
+import ./axes { Axis, Coordinate, PerAxis, full_turn, half_turn, per_axis }
 import ./grids { Grid, Points }
 
 // Both ends are included. A range of longitude runs east from `from`, across the seam if need be.
 pub data Range { from: Coordinate, to: Coordinate }
+
+// What a caller asks for along one axis.
+pub type Choice = within(Range) | near(Coordinate)
 
 pub type NoPoints { pub axis: Axis }
 
@@ -12,25 +15,58 @@ pub fn whole_axis(points: Points) -> Range {
   Range { from: points[0], to: points[points.size - 1] }
 }
 
-pub fn select(grid: Grid, ranges: PerAxis<Range>) -> PerAxis<Arc> {
-  claim if succeeds { is_selected(grid, ranges, result) }
+pub fn select(grid: Grid, choices: PerAxis<Choice>) -> PerAxis<Arc> {
+  claim if succeeds { is_selected(grid, choices, result) }
   claim if fails {
-    any axis: Axis { is_empty(axis, grid.axes.along(axis), ranges.along(axis)) }
+    any axis: Axis {
+      has_no_points(axis, grid.axes.along(axis), choices.along(axis))
+    }
   }
 
-  PerAxis {
-    time: between(:time, grid.axes.time, ranges.time),
-    depth: between(:depth, grid.axes.depth, ranges.depth),
-    latitude: between(:latitude, grid.axes.latitude, ranges.latitude),
-    longitude: eastward(grid.axes.longitude, ranges.longitude),
+  per_axis(axis => choose(axis, grid.axes.along(axis), choices.along(axis)))
+}
+
+fn choose(axis: Axis, points: Points, choice: Choice) -> Arc {
+  proved require axis != :longitude or grids.is_under_a_turn(points)
+  claim if succeeds { is_chosen(axis, points, choice, result) }
+  claim if succeeds { rises(axis, points, choice, result) }
+  claim if fails { has_no_points(axis, points, choice) }
+
+  match choice {
+    :within(range) if axis == :longitude => eastward(points, range)
+    :within(range) => between(axis, points, range)
+    :near(value) => {
+      index = nearest(axis, points, value)
+      if is_out_of_reach(axis, points, value, index) { fail NoPoints { axis } }
+      Arc { first: index, count: 1, ring: points.size }
+    }
   }
 }
 
-// The box has just the grid's points in the ranges, from the lowest to the highest.
-pub spec fn is_selected(grid: Grid, ranges: PerAxis<Range>, box: PerAxis<Arc>) -> Bool {
+// The box has just the grid's points that were chosen, from the lowest to the highest.
+pub spec fn is_selected(grid: Grid, choices: PerAxis<Choice>, box: PerAxis<Arc>) -> Bool {
   every axis: Axis {
-    is_exact(axis, grid.axes.along(axis), ranges.along(axis), box.along(axis))
-      and rises(axis, grid.axes.along(axis), ranges.along(axis), box.along(axis))
+    is_chosen(axis, grid.axes.along(axis), choices.along(axis), box.along(axis))
+      and rises(axis, grid.axes.along(axis), choices.along(axis), box.along(axis))
+  }
+}
+
+spec fn is_chosen(axis: Axis, points: [Coordinate], choice: Choice, arc: Arc) -> Bool {
+  match choice {
+    :within(range) => is_exact(axis, points, range, arc)
+    :near(value) => arc.ring == points.size
+      and arc.count == 1
+      and is_nearest(axis, points, value, arc.first)
+      and not is_past_an_end(axis, points, value, arc.first)
+  }
+}
+
+spec fn has_no_points(axis: Axis, points: [Coordinate], choice: Choice) -> Bool {
+  match choice {
+    :within(range) => is_empty(axis, points, range)
+    :near(value) => any index in 0..points.size {
+      is_nearest(axis, points, value, index) and is_past_an_end(axis, points, value, index)
+    }
   }
 }
 
@@ -49,23 +85,51 @@ spec fn is_empty(axis: Axis, points: [Coordinate], range: Range) -> Bool {
   every i in 0..points.size { not includes(axis, range, points[i]) }
 }
 
+spec fn distance(axis: Axis, a: Int, b: Int) -> Int {
+  if axis != :longitude { return max(a - b, b - a) }
+  min((a - b).floor_mod(full_turn), (b - a).floor_mod(full_turn))
+}
+
+// No point is nearer, and if another is as near, this is the one that comes before the value.
+spec fn is_nearest(axis: Axis, points: [Coordinate], value: Coordinate, index: Int) -> Bool {
+  0 <= index < points.size and every i in 0..points.size {
+    (own, other) = (distance(axis, points[index], value), distance(axis, points[i], value))
+    i == index or own < other or (own == other and label(axis, :near(value), points[index]) < value)
+  }
+}
+
+// The point is an end, and the value is beyond it by over half of the gap to its neighbor.
+spec fn is_past_an_end(axis: Axis, points: [Coordinate], value: Coordinate, index: Int) -> Bool {
+  require 0 <= index < points.size
+
+  point = label(axis, :near(value), points[index])
+  if points.size == 1 { return value != point }
+  (index == 0 and 2 * (point - value) > points[1] - points[0])
+    or (index == points.size - 1 and 2 * (value - point) > points[index] - points[index - 1])
+}
+
 // What a description calls a point. A meridian has many numbers, and this is the first of them
-// from the range's western end on.
-pub spec fn label(axis: Axis, range: Range, point: Int) -> Int {
-  if axis == :longitude { range.from + (point - range.from).floor_mod(full_turn) } else { point }
+// from the range's western end on, or the one within half a turn of the value.
+pub spec fn label(axis: Axis, choice: Choice, point: Int) -> Int {
+  west = match choice {
+    :within(range) => range.from
+    :near(value) => value - 180 * axes.degree
+  }
+
+  if axis == :longitude { west + (point - west).floor_mod(full_turn) } else { point }
 }
 
 // So even a whole turn has to begin at the first point that's east of the range's western end.
-spec fn rises(axis: Axis, points: [Coordinate], range: Range, arc: Arc) -> Bool {
+spec fn rises(axis: Axis, points: [Coordinate], choice: Choice, arc: Arc) -> Bool {
   arc.ring == points.size and every i in 1..arc.count {
-    label(axis, range, points[arc.index(i - 1)]) < label(axis, range, points[arc.index(i)])
+    label(axis, choice, points[arc.index(i - 1)]) < label(axis, choice, points[arc.index(i)])
   }
 }
 
 fn between(axis: Axis, points: Points, range: Range) -> Arc {
   require axis != :longitude
   claim if succeeds { is_exact(axis, points, range, result) }
-  claim if succeeds { rises(axis, points, range, result) }
+  claim if succeeds { rises(axis, points, :within(range), result) }
   claim if fails { is_empty(axis, points, range) }
 
   first = points.partition_point(point => point < range.from)
@@ -77,7 +141,7 @@ fn between(axis: Axis, points: Points, range: Range) -> Arc {
 fn eastward(points: Points, range: Range) -> Arc {
   require grids.is_under_a_turn(points)
   claim if succeeds { is_exact(:longitude, points, range, result) }
-  claim if succeeds { rises(:longitude, points, range, result) }
+  claim if succeeds { rises(:longitude, points, :within(range), result) }
   claim if fails { is_empty(:longitude, points, range) }
 
   // A whole turn or more has each meridian once.
@@ -100,14 +164,49 @@ fn eastward(points: Points, range: Range) -> Arc {
   Arc { first: first % points.size, count: before_seam + after_seam, ring: points.size }
 }
 
+// How far a point is above a value, or below it if negative. Longitudes go the shorter way round.
+fn displacement(axis: Axis, value: Coordinate, point: Coordinate) -> Int {
+  if axis != :longitude { return point - value }
+  (point - value + half_turn).floor_mod(full_turn) - half_turn
+}
+
+// Returns the index of the point that's nearest to a value.
+fn nearest(axis: Axis, points: Points, value: Coordinate) -> Int {
+  proved require axis != :longitude or grids.is_under_a_turn(points)
+  claim is_nearest(axis, points, value, result)
+
+  at = if axis == :longitude { axes.east_of(points[0], value) } else { value }
+  next = points.partition_point(point => point <= at)
+
+  // Beyond either end, the candidates are the two ends.
+  (before, after) = if 0 < next < points.size { (next - 1, next) } else { (points.size - 1, 0) }
+  to_before = displacement(axis, value, points[before]).abs()
+  to_after = displacement(axis, value, points[after]).abs()
+  if to_before <= to_after { before } else { after }
+}
+
+// Whether a value is too far outside the axis to be given its nearest point.
+fn is_out_of_reach(axis: Axis, points: Points, value: Coordinate, index: Int) -> Bool {
+  require 0 <= index < points.size
+  claim result == is_past_an_end(axis, points, value, index)
+
+  away = displacement(axis, value, points[index])
+  last = points.size - 1
+  if index == 0 and away > 0 { return 2 * away > points[min(1, last)] - points[0] }
+  index == last and -2 * away > points[last] - points[max(last - 1, 0)]
+}
+
 // The coordinates of the selected points. Longitudes are numbered from the range's western end, so
-// they go on rising across the seam.
-pub fn coordinates(axis: Axis, points: Points, range: Range, arc: Arc) -> List<Coordinate> {
+// they go on rising across the seam, or else as close to the value as they can be.
+pub fn coordinates(axis: Axis, points: Points, choice: Choice, arc: Arc) -> List<Coordinate> {
   claim result.size == arc.count
-  claim every i in 0..arc.count { result[i] == label(axis, range, points[arc.index(i)]) }
+  claim every i in 0..arc.count { result[i] == label(axis, choice, points[arc.index(i)]) }
 
   List.filled_by(arc.count, offset => {
     point = points[arc.index(offset)]
-    if axis == :longitude { axes.east_of(range.from, point) } else { point }
+    match choice {
+      :within(range) => if axis == :longitude { axes.east_of(range.from, point) } else { point }
+      :near(value) => value + displacement(axis, value, point)
+    }
   })
 }

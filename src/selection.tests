@@ -5,7 +5,7 @@ fn longitudes_in(grid_degrees: [Int], from: Int, to: Int) -> List<Int> {
   points: Points = grid_degrees.map(number => number * degree)
   range = Range { from: from * degree, to: to * degree }
   arc = eastward(points, range) catch _ { return [] }
-  coordinates(:longitude, points, range, arc).map(coordinate => coordinate / degree)
+  coordinates(:longitude, points, :within(range), arc).map(coordinate => coordinate / degree)
 }
 
 const globe: List<Int> = [-180, -90, 0, 90]
@@ -36,10 +36,53 @@ test "a range with no points names its axis" {
     axes: PerAxis { time: [0], depth: [0, 10, 20], latitude: [0], longitude: [0] },
   }
 
-  whole = per_axis(axis => whole_axis(grid.axes.along(axis)))
+  whole = per_axis(axis => Choice.within(whole_axis(grid.axes.along(axis))))
   expect select(grid, whole).depth.count == 3
-  expect select(grid, PerAxis { ..whole, depth: Range { from: 1, to: 10 } }).depth.count == 1
-  expect select(grid, PerAxis { ..whole, depth: Range { from: 1, to: 9 } }) fails NoPoints {
-    axis: :depth,
+  expect select(grid, PerAxis { ..whole, depth: :within(Range { from: 1, to: 10 }) }).depth.count
+    == 1
+  expect select(grid, PerAxis {
+    ..whole,
+    depth: :within(Range { from: 1, to: 9 }),
+  }) fails NoPoints { axis: :depth }
+}
+
+// Returns the coordinate that a value is given, in whole degrees.
+fn degree_near(axis: Axis, grid_degrees: [Int], value: Int) -> Int? {
+  points: Points = grid_degrees.map(number => number * degree)
+  arc = choose(axis, points, :near(value * degree)) catch _ { return none }
+  coordinates(axis, points, :near(value * degree), arc)[0] / degree
+}
+
+expect degree_near(:longitude, [10], 370) == 370
+expect degree_near(:longitude, [10], 190) is none
+
+// The two ends tie, and only one of them is close enough to its neighbor to be refused.
+expect degree_near(:longitude, [0, 10, 200], 280) == 200
+expect degree_near(:longitude, [0, 190, 200], 280) is none
+
+// Walks outward from the value, a degree at a time, and looks below it before it looks above.
+fn first_met(axis: Axis, points: [Int], value: Int) -> Int? {
+  for away in 0..1000 {
+    for at in [value - away, value + away] {
+      index = points.find_where(point => {
+        if axis == :longitude { (point - at) % 360 == 0 } else { point == at }
+      }) else continue
+
+      // It's an end if it has no neighbor on the value's side.
+      toward = (value - at).sign()
+      if points.get(index + toward) is not none { return at }
+      neighbor = points.get(index - toward) else return none
+      return if 2 * away <= (points[index] - neighbor).abs() { at } else { none }
+    }
+  }
+
+  panic("every value here is within 1000 degrees of a point")
+}
+
+test "the nearest point is the first that a walk outward meets, unless it's too far past an end" {
+  axis = each(Axis.latitude, Axis.longitude)
+  points = each<List<Int>>(globe, [170, 180, 190], [7], [0, 180], [-355, 0], [-9, -8, 0, 50, 54])
+  for value in -400..=400 {
+    expect degree_near(axis, points, value) == first_met(axis, points, value)
   }
 }

@@ -10,7 +10,7 @@ import ./grids { Grid }
 import ./layouts { Order }
 import ./offsets
 import ./queries { Query }
-import ./selection { Range }
+import ./selection { Choice }
 import ./state { Content, File, State }
 
 // An uploaded file. It shares the stored row, since each download may hold many thousands of these.
@@ -22,12 +22,12 @@ pub fn Source.content(self) -> read Content {
 
 pub type Slice {
   pub readonly grid: Frozen<Grid>,
-  ranges: PerAxis<Range>,
+  choices: PerAxis<Choice>,
   pub readonly box: PerAxis<Arc>,
   pub readonly order: Order,
   pub readonly sources: List<Source>,
 } where every source in sources { source.file.layout.is_shaped_for(grid) }
-  claim selection.is_selected(@grid, @ranges, @box)
+  claim selection.is_selected(@grid, @choices, @box)
 
 pub fn latest(state: State, dataset: Str, query: Query) -> Slice {
   claim if succeeds and state.is_valid() { has_sources(state, dataset, result, Int.max_value()) }
@@ -57,9 +57,9 @@ fn as_of(state: State, dataset: Str, query: Query, version: Int) -> Slice {
   claim if succeeds { has_sources(state, dataset, result, version) }
 
   grid = state.grid(dataset)
-  ranges = query.ranges(grid)
+  choices = query.choices(grid)
   order = query.storage_order()
-  box = selection.select(grid, ranges) catch e {
+  box = selection.select(grid, choices) catch e {
     empty = error.new(422, "has none of the dataset's points", code: "empty_slice")
     fail error.with_field(empty, e.axis.name)
   }
@@ -84,7 +84,7 @@ fn as_of(state: State, dataset: Str, query: Query, version: Int) -> Slice {
     }
   }
 
-  Slice { grid, ranges, box, order, sources }
+  Slice { grid, choices, box, order, sources }
 }
 
 // Its sources are just the dataset's files that had been uploaded by then, and have cells in it.
@@ -129,10 +129,10 @@ pub fn Slice.coordinates(self, axis: Axis) -> List<Coordinate> {
   claim every cell in 0..offsets.cells_from(@box, @order, 0) {
     point = @grid.axes.along(axis)[offsets.point(@box, @order, cell, axis)]
     result[offsets.position(@box, @order, cell, axis)]
-      == selection.label(axis, @ranges.along(axis), point)
+      == selection.label(axis, @choices.along(axis), point)
   }
 
-  selection.coordinates(axis, @grid.axes.along(axis), @ranges.along(axis), @box.along(axis))
+  selection.coordinates(axis, @grid.axes.along(axis), @choices.along(axis), @box.along(axis))
 }
 
 // The version of its newest file, and a hash of all that its bytes and their meaning depend on.
