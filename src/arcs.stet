@@ -32,19 +32,53 @@ pub spec fn Arc.has(self, index: Int) -> Bool {
   0 <= index < @ring and (@first <= index < @first + @count or index < @first + @count - @ring)
 }
 
-pub fn Arc.meets(self, other: Arc) -> Bool {
-  require other.ring == @ring
-  claim if not result {
-    every index in 0..@ring { not (@has(index) and other.has(index)) }
-  }
+pub type Stride = Int where 1 <= it <= 1_000_000
 
-  claim if result { @has(other.first) or other.has(@first) }
+// The `count` points that are kept of an arc: its first, and each one that's `stride` points after
+// another.
+pub data Window { arc: Arc, stride: Stride, count: PointCount }
+  where (count - 1) * stride < arc.count <= count * stride
 
-  @offset_of(other.first) < @count or other.offset_of(@first) < other.count
+pub fn Arc.thinned(self, stride: Stride) -> Window {
+  Window { arc: self, stride, count: @count.ceil_div(stride) }
 }
 
-// The number of cells in a box, which is an arc on each axis.
-pub fn cells_in(box: PerAxis<Arc>) -> Int {
+pub fn Arc.whole(self) -> Window { Window { arc: self, stride: 1, count: @count } }
+
+// The index that's `offset` kept points along the window.
+pub fn Window.index(self, offset: Int) -> Int {
+  require 0 <= offset < @count
+
+  @arc.index(offset * @stride)
+}
+
+pub fn Window.part(self, offset: Int, count: PointCount) -> Window {
+  require 0 <= offset and offset + count <= @count
+
+  Window { arc: @arc.part(offset * @stride, (count - 1) * @stride + 1), stride: @stride, count }
+}
+
+pub spec fn Window.has(self, index: Int) -> Bool {
+  @arc.has(index) and @arc.offset_of(index) % @stride == 0
+}
+
+// Returns the index of a kept point that an arc has too, if there is one.
+pub fn Window.point_in(self, other: Arc) -> Int? {
+  require other.ring == @arc.ring
+  claim if result is some(index) { @has(index) and other.has(index) }
+  claim if result is none {
+    every index in 0..@arc.ring { not (@has(index) and other.has(index)) }
+  }
+
+  start = @arc.offset_of(other.first)
+  if start + other.count > @arc.ring { return @arc.first }
+  if start >= @arc.count { return none }
+  next = start.ceil_div(@stride)
+  if next < @count and next * @stride < start + other.count { @index(next) } else { none }
+}
+
+// The number of cells in a box, which is a window on each axis.
+pub fn cells_in(box: PerAxis<Window>) -> Int {
   box.time.count * box.depth.count * box.latitude.count * box.longitude.count
 }
 
@@ -69,49 +103,69 @@ pub fn Extent.direction(self) -> Int {
 pub data Span { position: Int, offset: Int, count: PointCount }
 
 // Returns the points that a file shares with a window, in the file's order. Two arcs of a ring may
-// meet at both ends, so there can be two spans.
-pub fn Extent.spans_in(self, window: Arc) -> List<Span> {
-  require window.ring == @arc.ring
+// meet at both ends, so there can be two spans. With a stride, each point is a span of its own.
+pub fn Extent.spans_in(self, window: Window) -> List<Span> {
+  require window.arc.ring == @arc.ring
+  claim @are_spans(window, result)
 
-  // A span pairs up the same points, and no shared point is left out or taken twice.
-  claim every span in result {
+  unthinned = @spans_along(window.arc)
+  if window.stride == 1 { return unthinned }
+  unthinned.flat_map(span => @kept_of(span, window.stride))
+}
+
+// A span pairs up the same points, and no shared point is left out or taken twice.
+spec fn Extent.are_spans(self, window: Window, spans: [Span]) -> Bool {
+  (every span in spans {
     every i in 0..span.count { @pairs_up(window, span, i) }
-  }
-
-  claim every position in 0..@arc.count {
-    if window.has(@index(position)) {
-      any span in result { span.position <= position < span.position + span.count }
+  })
+    and (every position in 0..@arc.count {
+      if window.has(@index(position)) {
+        any span in spans { span.position <= position < span.position + span.count }
+      }
+    })
+    and every i in 1..spans.size {
+      spans[i - 1].position + spans[i - 1].count <= spans[i].position
     }
-  }
+}
 
-  claim every i in 1..result.size {
-    result[i - 1].position + result[i - 1].count <= result[i].position
-  }
+fn Extent.spans_along(self, arc: Arc) -> List<Span> {
+  require arc.ring == @arc.ring
+  claim @are_spans(arc.whole(), result)
 
-  // Counted from the window's start, the extent begins at `start`, and at `start - ring` too.
-  start = window.offset_of(@arc.first)
-  early = @span_from(start, window)
-  late = @span_from(start - window.ring, window)
+  // Counted from the arc's start, the extent begins at `start`, and at `start - ring` too.
+  start = arc.offset_of(@arc.first)
+  early = @span_from(start, arc)
+  late = @span_from(start - arc.ring, arc)
   var spans = List<Span>()
   if (if @is_reversed { late } else { early }) is some(span) { spans.push(span) }
   if (if @is_reversed { early } else { late }) is some(span) { spans.push(span) }
   spans
 }
 
+// Returns the points of a span whose offsets are multiples of `stride`.
+fn Extent.kept_of(self, span: Span, stride: Stride) -> List<Span> {
+  lowest = if @is_reversed { span.offset - span.count + 1 } else { span.offset }
+  (first, end) = (lowest.ceil_div(stride), (lowest + span.count).ceil_div(stride))
+  List.filled_by(end - first, i => {
+    offset = if @is_reversed { end - 1 - i } else { first + i }
+    Span { position: span.position + (offset * stride - span.offset).abs(), offset, count: 1 }
+  })
+}
+
 // Whether a position in a file and an offset in a window are the same point.
-pub spec fn Extent.shares(self, window: Arc, position: Int, offset: Int) -> Bool {
+pub spec fn Extent.shares(self, window: Window, position: Int, offset: Int) -> Bool {
   0 <= position < @arc.count
     and 0 <= offset < window.count
     and @index(position) == window.index(offset)
 }
 
-spec fn Extent.pairs_up(self, window: Arc, span: Span, i: Int) -> Bool {
+spec fn Extent.pairs_up(self, window: Window, span: Span, i: Int) -> Bool {
   @shares(window, span.position + i, if @is_reversed { span.offset - i } else { span.offset + i })
 }
 
-// What the window has of the extent, if that's laid out in a straight line from offset `start`.
-fn Extent.span_from(self, start: Int, window: Arc) -> Span? {
-  (low, high) = (max(start, 0), min(start + @arc.count, window.count))
+// What an arc has of the extent, if that's laid out in a straight line from offset `start`.
+fn Extent.span_from(self, start: Int, arc: Arc) -> Span? {
+  (low, high) = (max(start, 0), min(start + @arc.count, arc.count))
   if low >= high { return none }
   if @is_reversed {
     Span { position: start + @arc.count - high, offset: high - 1, count: high - low }

@@ -2,7 +2,7 @@
 // with the slice, and a download can begin anywhere.
 part proofs/assembly
 
-import ./arcs { Arc }
+import ./arcs { Window }
 import ./axes { Axis, PerAxis }
 import ./layouts { Layout, Order }
 import ./offsets { Pair, cells_from, is_same_byte }
@@ -76,19 +76,19 @@ pub fn send<E>(
 
 // The byte at offset `to` of a box was read from where a file stores that byte of that grid point,
 // or else no file has the point, and it's the fill value's.
-spec fn is_right(slice: Slice, box: PerAxis<Arc>, to: Int, byte: u8) -> Bool {
+spec fn is_right(slice: Slice, box: PerAxis<Window>, to: Int, byte: u8) -> Bool {
   fill = slice.grid.cell.fill
   (any source in slice.sources { has_given(source, box, slice.order, to, byte) })
     or (fill.get(to % fill.size) == byte and none_holds(slice.sources, box, slice.order, to))
 }
 
-spec fn has_given(source: Source, box: PerAxis<Arc>, order: Order, to: Int, byte: u8) -> Bool {
+spec fn has_given(source: Source, box: PerAxis<Window>, order: Order, to: Int, byte: u8) -> Bool {
   any from in 0..offsets.bytes_in(source.file.layout) {
     is_same_byte(source.file.layout, from, box, order, to) and was_read(source, from, byte)
   }
 }
 
-spec fn none_holds(sources: [Source], box: PerAxis<Arc>, order: Order, to: Int) -> Bool {
+spec fn none_holds(sources: [Source], box: PerAxis<Window>, order: Order, to: Int) -> Bool {
   every source in sources { not offsets.holds(source.file.layout, box, order, to) }
 }
 
@@ -112,7 +112,7 @@ spec fn is_near(
   layout: Layout,
   from: Int,
   merging: Merging,
-  box: PerAxis<Arc>,
+  box: PerAxis<Window>,
   order: Order,
   to: Int,
 ) -> Bool {
@@ -122,7 +122,7 @@ spec fn is_near(
 // Returns all of a block's bytes.
 fn assemble<E>(
   slice: Slice,
-  block: PerAxis<Arc>,
+  block: PerAxis<Window>,
   merging: Merging,
   edit buffer: List<u8>,
   read_at: fn(Source, Int, edit [u8]) fails E,
@@ -176,7 +176,7 @@ fn assemble<E>(
 
 // Returns the largest box of up to `max_cells` whose cells are those of `box` from number `cell`
 // on.
-fn block_at(box: PerAxis<Arc>, order: Order, cell: Int, max_cells: Int) -> PerAxis<Arc> {
+fn block_at(box: PerAxis<Window>, order: Order, cell: Int, max_cells: Int) -> PerAxis<Window> {
   proved require 0 <= cell < cells_from(box, order, 0)
   claim cells_from(result, order, 0) <= max_cells
   claim is_stretch_of(result, box, order, cell)
@@ -188,24 +188,29 @@ fn block_at(box: PerAxis<Arc>, order: Order, cell: Int, max_cells: Int) -> PerAx
     invariant is_narrowed(block, box, order, cell, level, level)
 
     proof offsets.next_position(box, order, cell, level)
-    arc = box.along(axis)
-    stride /= arc.count
+    window = box.along(axis)
+    stride /= window.count
     offset = rest / stride
     rest %= stride
     if rest == 0 and stride <= max_cells {
-      block.along(axis) = arc.part(offset, min(arc.count - offset, max_cells / stride))
+      block.along(axis) = window.part(offset, min(window.count - offset, max_cells / stride))
       proof narrowed_is_stretch(block, box, order, cell, level)
       return block
     }
 
-    block.along(axis) = arc.part(offset, 1)
+    block.along(axis) = window.part(offset, 1)
   }
 
   panic("a step along the last axis is one cell, which always fits")
 }
 
 // The block's cells are the same grid points as the box's from number `first` on.
-spec fn is_stretch_of(block: PerAxis<Arc>, box: PerAxis<Arc>, order: Order, first: Int) -> Bool {
+spec fn is_stretch_of(
+  block: PerAxis<Window>,
+  box: PerAxis<Window>,
+  order: Order,
+  first: Int,
+) -> Bool {
   opaque
 
   0 <= first <= cells_from(box, order, 0) - cells_from(block, order, 0)

@@ -1,6 +1,6 @@
 // Where a file lies in its dataset's grid, and whether it belongs there at all.
 import server/store
-import ./arcs { Arc, Extent }
+import ./arcs { Arc, Extent, Window }
 import ./axes { Axis, Coordinate, PerAxis, full_turn, per_axis }
 import ./grids { Cell, Grid, Points }
 import ./offsets
@@ -131,50 +131,41 @@ pub fn Layout.is_shaped_for(self, grid: Grid) -> Bool {
 pub fn Layout.size(self) -> Int {
   claim result == offsets.bytes_in(self)
 
-  proof offsets.counts_every_cell(@arcs(), @order)
-  arcs.cells_in(@arcs()) * @cell.size()
+  proof offsets.counts_every_cell(@box(), @order)
+  arcs.cells_in(@box()) * @cell.size()
 }
 
-pub fn Layout.arcs(self) -> PerAxis<Arc> {
-  claim every axis: Axis { result.along(axis) == @extents.along(axis).arc }
+pub fn Layout.box(self) -> PerAxis<Window> {
+  claim every axis: Axis { result.along(axis) == @extents.along(axis).arc.whole() }
 
-  per_axis(axis => @extents.along(axis).arc)
+  per_axis(axis => @extents.along(axis).arc.whole())
 }
 
 // Whether the file has any cell in a box of the same grid.
-pub fn Layout.meets(self, box: PerAxis<Arc>) -> Bool {
-  claim result == share_a_cell(@arcs(), box)
+pub fn Layout.meets(self, box: PerAxis<Window>) -> Bool {
+  claim result == share_a_cell(@box(), box)
 
-  // Where two arcs meet, one of them has the other's first point.
-  spec corner = per_axis(axis => {
-    own = @extents.along(axis).arc
-    if own.has(box.along(axis).first) { box.along(axis).first } else { own.first }
-  })
-
-  prove if every axis: Axis {
-    @extents.along(axis).arc.has(corner.along(axis)) and box.along(axis).has(corner.along(axis))
-  } {
-    has_cell(@arcs(), corner) and has_cell(box, corner)
-  }
-
-  @extents.time.arc.meets(box.time)
-    and @extents.depth.arc.meets(box.depth)
-    and @extents.latitude.arc.meets(box.latitude)
-    and @extents.longitude.arc.meets(box.longitude)
+  time = box.time.point_in(@extents.time.arc) else return false
+  depth = box.depth.point_in(@extents.depth.arc) else return false
+  latitude = box.latitude.point_in(@extents.latitude.arc) else return false
+  longitude = box.longitude.point_in(@extents.longitude.arc) else return false
+  spec cell = PerAxis { time, depth, latitude, longitude }
+  prove has_cell(@box(), cell) and has_cell(box, cell)
+  true
 }
 
-pub spec fn share_a_cell(a: PerAxis<Arc>, b: PerAxis<Arc>) -> Bool {
+pub spec fn share_a_cell(a: PerAxis<Window>, b: PerAxis<Window>) -> Bool {
   opaque
 
   any cell: PerAxis<Int> { has_cell(a, cell) and has_cell(b, cell) }
 }
 
-pub proof fn sharing_is_mutual(a: PerAxis<Arc>, b: PerAxis<Arc>) {
+pub proof fn sharing_is_mutual(a: PerAxis<Window>, b: PerAxis<Window>) {
   about share_a_cell(a, b)
   claim share_a_cell(a, b) == share_a_cell(b, a)
 }
 
-pub spec fn has_cell(box: PerAxis<Arc>, cell: PerAxis<Int>) -> Bool {
+pub spec fn has_cell(box: PerAxis<Window>, cell: PerAxis<Int>) -> Bool {
   box.time.has(cell.time)
     and box.depth.has(cell.depth)
     and box.latitude.has(cell.latitude)

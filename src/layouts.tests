@@ -69,7 +69,7 @@ test "a file with another kind of cell isn't placed" {
 
 test "files meet only if they share a cell" {
   across_seam = place(globe(), array([0, 30], [90, 180]))
-  expect across_seam.meets(place(globe(), array([30], [-180, -90])).arcs())
-  expect not across_seam.meets(place(globe(), array([30], [-90, 0])).arcs())
-  expect not across_seam.meets(place(globe(), array([-30], [90, 180])).arcs())
+  expect across_seam.meets(place(globe(), array([30], [-180, -90])).box())
+  expect not across_seam.meets(place(globe(), array([30], [-90, 0])).box())
+  expect not across_seam.meets(place(globe(), array([-30], [90, 180])).box())
 }

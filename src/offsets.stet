@@ -2,7 +2,7 @@
 // written in. None of it runs, and it shares no arithmetic with the code that it judges.
 part proofs/offsets
 
-import ./arcs { Arc }
+import ./arcs { Window }
 import ./axes { Axis, PerAxis }
 import ./layouts { Layout, Order }
 
@@ -10,7 +10,7 @@ import ./layouts { Layout, Order }
 pub type Position = PerAxis<Int>
 
 // The number of cells that the axes from `order[level]` on span between them.
-pub spec fn cells_from(box: PerAxis<Arc>, order: Order, level: Int) -> Int {
+pub spec fn cells_from(box: PerAxis<Window>, order: Order, level: Int) -> Int {
   require 0 <= level <= 4
   decreases 4 - level
   claim result >= 1
@@ -32,12 +32,12 @@ pub spec fn level_of(order: Order, axis: Axis) -> Int {
 }
 
 // The number of cells from one to its neighbor along an axis.
-pub spec fn stride(box: PerAxis<Arc>, order: Order, axis: Axis) -> Int {
+pub spec fn stride(box: PerAxis<Window>, order: Order, axis: Axis) -> Int {
   cells_from(box, order, level_of(order, axis) + 1)
 }
 
 // How far along an axis cell number `cell` is, in an array that's stored in `order`.
-pub spec fn position(box: PerAxis<Arc>, order: Order, cell: Int, axis: Axis) -> Int {
+pub spec fn position(box: PerAxis<Window>, order: Order, cell: Int, axis: Axis) -> Int {
   opaque
 
   require cell >= 0
@@ -47,21 +47,21 @@ pub spec fn position(box: PerAxis<Arc>, order: Order, cell: Int, axis: Axis) -> 
 }
 
 // The index of that cell's point on the grid's axis.
-pub spec fn point(box: PerAxis<Arc>, order: Order, cell: Int, axis: Axis) -> Int {
+pub spec fn point(box: PerAxis<Window>, order: Order, cell: Int, axis: Axis) -> Int {
   require cell >= 0
 
   box.along(axis).index(position(box, order, cell, axis))
 }
 
 pub spec fn bytes_in(layout: Layout) -> Int {
-  cells_from(layout.arcs(), layout.order, 0) * layout.cell.size()
+  cells_from(layout.box(), layout.order, 0) * layout.cell.size()
 }
 
 // Whether byte `from` of a file and byte `to` of a box are the same byte of the same grid point.
 pub spec fn is_same_byte(
   layout: Layout,
   from: Int,
-  box: PerAxis<Arc>,
+  box: PerAxis<Window>,
   order: Order,
   to: Int,
 ) -> Bool {
@@ -72,13 +72,13 @@ pub spec fn is_same_byte(
     and 0 <= to < cells_from(box, order, 0) * size
     and from % size == to % size
     and every axis: Axis {
-      layout.extents.along(axis).index(position(layout.arcs(), layout.order, from / size, axis))
+      layout.extents.along(axis).index(position(layout.box(), layout.order, from / size, axis))
         == point(box, order, to / size, axis)
     }
 }
 
 // Whether a file has the grid point that byte `to` of a box belongs to.
-pub spec fn holds(layout: Layout, box: PerAxis<Arc>, order: Order, to: Int) -> Bool {
+pub spec fn holds(layout: Layout, box: PerAxis<Window>, order: Order, to: Int) -> Bool {
   any from in 0..bytes_in(layout) { is_same_byte(layout, from, box, order, to) }
 }
 
@@ -92,20 +92,20 @@ pub proof fn has_one_origin(
   b: Layout,
   from_a: Int,
   from_b: Int,
-  box: PerAxis<Arc>,
+  box: PerAxis<Window>,
   order: Order,
   to: Int,
 ) {
   require a.cell == b.cell
   require is_same_byte(a, from_a, box, order, to), is_same_byte(b, from_b, box, order, to)
-  claim layouts.share_a_cell(a.arcs(), b.arcs())
+  claim layouts.share_a_cell(a.box(), b.box())
   claim if a == b { from_a == from_b }
 
   shares_a_cell(a, box, order, to)
   if a == b {
     spec size = a.cell.size()
-    quotient_bound(from_a, size, cells_from(a.arcs(), a.order, 0))
-    quotient_bound(from_b, size, cells_from(a.arcs(), a.order, 0))
-    same_position_is_same_cell(a.arcs(), a.order, from_a / size, from_b / size)
+    quotient_bound(from_a, size, cells_from(a.box(), a.order, 0))
+    quotient_bound(from_b, size, cells_from(a.box(), a.order, 0))
+    same_position_is_same_cell(a.box(), a.order, from_a / size, from_b / size)
   }
 }

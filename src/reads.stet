@@ -1,7 +1,7 @@
 // Works out which bytes of a file a block of cells needs, and in which reads to fetch them.
 part proofs/reads
 
-import ./arcs { Arc, Extent, Span }
+import ./arcs { Extent, Span, Window }
 import ./axes { Axis, PerAxis, per_axis }
 import ./layouts { Layout, Order }
 import ./offsets { Pair, Position, cells_from, is_same_byte }
@@ -37,7 +37,7 @@ data Corner { at: Size, to: Size }
 
 // Returns the runs that hold all of a file's cells in `block`, in the file's order. The block is
 // stored in `order`, with each axis rising.
-pub fn runs(layout: Layout, block: PerAxis<Arc>, order: Order) -> List<Run> {
+pub fn runs(layout: Layout, block: PerAxis<Window>, order: Order) -> List<Run> {
   claim are_rising(result)
   claim every run in result { run.size % layout.cell.size() == 0 }
 
@@ -48,7 +48,7 @@ pub fn runs(layout: Layout, block: PerAxis<Arc>, order: Order) -> List<Run> {
   }
 
   cell_size = layout.cell.size()
-  in_file = strides(layout.arcs(), layout.order, cell_size)
+  in_file = strides(layout.box(), layout.order, cell_size)
   in_block = strides(block, order, cell_size)
   legs = per_axis(axis => Leg {
     extent: layout.extents.along(axis),
@@ -62,7 +62,7 @@ pub fn runs(layout: Layout, block: PerAxis<Arc>, order: Order) -> List<Run> {
   for level in 0..3 {
     // There's a corner for each choice of shared points along the axes so far, and no other.
     invariant are_corners(corners, legs, layout.order, level)
-    invariant are_spaced(corners, cells_from(layout.arcs(), layout.order, level) * cell_size)
+    invariant are_spaced(corners, cells_from(layout.box(), layout.order, level) * cell_size)
 
     proof next_corners(legs, layout.order, level, corners)
     proof leg_length(legs, layout, block, order, level)
@@ -75,7 +75,7 @@ pub fn runs(layout: Layout, block: PerAxis<Arc>, order: Order) -> List<Run> {
 }
 
 // One axis of a file and of a block, with the bytes from a cell to its neighbor in each.
-data Leg { extent: Extent, window: Arc, in_file: Int, in_block: Int }
+data Leg { extent: Extent, window: Window, in_file: Int, in_block: Int }
 
 fn Leg.spans(self) -> List<Span> {
   claim @shares_none(0, @next_position(result, 0))
@@ -166,7 +166,7 @@ fn Leg.runs(self, starts: [Corner]) -> List<Run> {
 }
 
 // The number of bytes from a cell to its neighbor along each axis.
-fn strides(box: PerAxis<Arc>, order: Order, cell_size: Int) -> PerAxis<Int> {
+fn strides(box: PerAxis<Window>, order: Order, cell_size: Int) -> PerAxis<Int> {
   claim every level in 0..4 {
     result.along(order[level]) == cells_from(box, order, level + 1) * cell_size
   }

@@ -1,3 +1,4 @@
+import ./arcs { Arc }
 import ./axes { degree }
 import ./grids { Cell, Grid }
 import ./layouts { Array }
@@ -15,12 +16,12 @@ fn globe(order: Order, latitudes: List<axes.Coordinate>) -> Layout {
 }
 
 // The last two latitudes, and two longitudes.
-fn bay(first_longitude: Int) -> PerAxis<Arc> {
+fn bay(first_longitude: Int) -> PerAxis<Window> {
   PerAxis {
-    time: Arc { first: 0, count: 1, ring: 1 },
-    depth: Arc { first: 0, count: 1, ring: 1 },
-    latitude: Arc { first: 1, count: 2, ring: 3 },
-    longitude: Arc { first: first_longitude, count: 2, ring: 4 },
+    time: Arc { first: 0, count: 1, ring: 1 }.whole(),
+    depth: Arc { first: 0, count: 1, ring: 1 }.whole(),
+    latitude: Arc { first: 1, count: 2, ring: 3 }.whole(),
+    longitude: Arc { first: first_longitude, count: 2, ring: 4 }.whole(),
   }
 }
 
@@ -37,6 +38,13 @@ test "a bay across the seam takes both ends of each row, in the file's order" {
 test "a file that's stored by columns from north to south is spread backward over the rows" {
   expect runs(globe([:time, :depth, :longitude, :latitude], [2, 1, 0]), bay(1), usual)
     == [Run { at: 6, size: 4, to: 4, step: -4 }, Run { at: 12, size: 4, to: 6, step: -4 }]
+}
+
+test "a stride along the rows makes each kept cell a run" {
+  longitude = Arc { first: 3, count: 4, ring: 4 }.thinned(2)
+  found = runs(globe(usual, [2, 1, 0]), PerAxis { ..bay(0), longitude }, usual)
+  expect found.map(run => (run.at, run.size, run.to))
+    == [(2, 2, 6), (6, 2, 4), (10, 2, 2), (14, 2, 0)]
 }
 
 test "runs are merged up to a wide gap, or until the read is full" {

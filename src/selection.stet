@@ -1,5 +1,5 @@
 // Which of a grid's points lie in the ranges that a caller names, or nearest to their values.
-import ./arcs { Arc }
+import ./arcs { Arc, Window }
 import ./axes { Axis, Coordinate, PerAxis, full_turn, half_turn, per_axis }
 import ./grids { Grid, Points }
 
@@ -16,7 +16,12 @@ pub fn whole_axis(points: Points) -> Range {
 }
 
 pub fn select(grid: Grid, choices: PerAxis<Choice>) -> PerAxis<Arc> {
-  claim if succeeds { is_selected(grid, choices, result) }
+  claim if succeeds {
+    every axis: Axis {
+      is_selected(axis, grid, choices.along(axis), result.along(axis))
+    }
+  }
+
   claim if fails {
     any axis: Axis {
       has_no_points(axis, grid.axes.along(axis), choices.along(axis))
@@ -43,12 +48,10 @@ fn choose(axis: Axis, points: Points, choice: Choice) -> Arc {
   }
 }
 
-// The box has just the grid's points that were chosen, from the lowest to the highest.
-pub spec fn is_selected(grid: Grid, choices: PerAxis<Choice>, box: PerAxis<Arc>) -> Bool {
-  every axis: Axis {
-    is_chosen(axis, grid.axes.along(axis), choices.along(axis), box.along(axis))
-      and rises(axis, grid.axes.along(axis), choices.along(axis), box.along(axis))
-  }
+// The arc has just the grid's points that were chosen, from the lowest to the highest.
+pub spec fn is_selected(axis: Axis, grid: Grid, choice: Choice, arc: Arc) -> Bool {
+  is_chosen(axis, grid.axes.along(axis), choice, arc)
+    and rises(axis, grid.axes.along(axis), choice, arc)
 }
 
 spec fn is_chosen(axis: Axis, points: [Coordinate], choice: Choice, arc: Arc) -> Bool {
@@ -198,12 +201,12 @@ fn is_out_of_reach(axis: Axis, points: Points, value: Coordinate, index: Int) ->
 
 // The coordinates of the selected points. Longitudes are numbered from the range's western end, so
 // they go on rising across the seam, or else as close to the value as they can be.
-pub fn coordinates(axis: Axis, points: Points, choice: Choice, arc: Arc) -> List<Coordinate> {
-  claim result.size == arc.count
-  claim every i in 0..arc.count { result[i] == label(axis, choice, points[arc.index(i)]) }
+pub fn coordinates(axis: Axis, points: Points, choice: Choice, window: Window) -> List<Coordinate> {
+  claim result.size == window.count
+  claim every i in 0..window.count { result[i] == label(axis, choice, points[window.index(i)]) }
 
-  List.filled_by(arc.count, offset => {
-    point = points[arc.index(offset)]
+  List.filled_by(window.count, offset => {
+    point = points[window.index(offset)]
     match choice {
       :within(range) => if axis == :longitude { axes.east_of(range.from, point) } else { point }
       :near(value) => value + displacement(axis, value, point)

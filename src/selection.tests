@@ -5,7 +5,8 @@ fn longitudes_in(grid_degrees: [Int], from: Int, to: Int) -> List<Int> {
   points: Points = grid_degrees.map(number => number * degree)
   range = Range { from: from * degree, to: to * degree }
   arc = eastward(points, range) catch _ { return [] }
-  coordinates(:longitude, points, :within(range), arc).map(coordinate => coordinate / degree)
+  coordinates(:longitude, points, :within(range), arc.whole())
+    .map(coordinate => coordinate / degree)
 }
 
 const globe: List<Int> = [-180, -90, 0, 90]
@@ -50,7 +51,7 @@ test "a range with no points names its axis" {
 fn degree_near(axis: Axis, grid_degrees: [Int], value: Int) -> Int? {
   points: Points = grid_degrees.map(number => number * degree)
   arc = choose(axis, points, :near(value * degree)) catch _ { return none }
-  coordinates(axis, points, :near(value * degree), arc)[0] / degree
+  coordinates(axis, points, :near(value * degree), arc.whole())[0] / degree
 }
 
 expect degree_near(:longitude, [10], 370) == 370

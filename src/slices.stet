@@ -4,8 +4,8 @@ import codec
 import error
 import json
 import sha256
-import ./arcs { Arc, Extent }
-import ./axes { Axis, Coordinate, PerAxis }
+import ./arcs { Extent, Window }
+import ./axes { Axis, Coordinate, PerAxis, per_axis }
 import ./grids { Grid }
 import ./layouts { Order }
 import ./offsets
@@ -23,11 +23,13 @@ pub fn Source.content(self) -> read Content {
 pub type Slice {
   pub readonly grid: Frozen<Grid>,
   choices: PerAxis<Choice>,
-  pub readonly box: PerAxis<Arc>,
+  pub readonly box: PerAxis<Window>,
   pub readonly order: Order,
   pub readonly sources: List<Source>,
 } where every source in sources { source.file.layout.is_shaped_for(grid) }
-  claim selection.is_selected(@grid, @choices, @box)
+  claim every axis: Axis {
+    selection.is_selected(axis, @grid, @choices.along(axis), @box.along(axis).arc)
+  }
 
 pub fn latest(state: State, dataset: Str, query: Query) -> Slice {
   claim if succeeds and state.is_valid() { has_sources(state, dataset, result, Int.max_value()) }
@@ -59,11 +61,12 @@ fn as_of(state: State, dataset: Str, query: Query, version: Int) -> Slice {
   grid = state.grid(dataset)
   choices = query.choices(grid)
   order = query.storage_order()
-  box = selection.select(grid, choices) catch e {
+  selected = selection.select(grid, choices) catch e {
     empty = error.new(422, "has none of the dataset's points", code: "empty_slice")
     fail error.with_field(empty, e.axis.name)
   }
 
+  box = per_axis(axis => selected.along(axis).whole())
   var sources = List<Source>()
   for row in state.files.all().under(dataset) {
     invariant every source in sources {
@@ -100,10 +103,10 @@ spec fn has_sources(state: State, dataset: Str, slice: Slice, version: Int) -> B
     }
 }
 
-spec fn is_source(file: File, box: PerAxis<Arc>, version: Int) -> Bool {
+spec fn is_source(file: File, box: PerAxis<Window>, version: Int) -> Bool {
   file.content is some(content)
     and content.version <= version
-    and layouts.share_a_cell(file.layout.arcs(), box)
+    and layouts.share_a_cell(file.layout.box(), box)
 }
 
 spec fn has_file(sources: [Source], name: Str) -> Bool {
@@ -144,7 +147,7 @@ pub fn Slice.id(self) -> Text {
     hash.add(source.content().sha256)
     for axis in source.file.layout.order {
       Extent { arc, is_reversed } = source.file.layout.extents.along(axis)
-      window = @box.along(axis)
+      window = @box.along(axis).arc
       hash.add(json.encode((axis.name, arc.first - window.first, arc.count, arc.ring, is_reversed)))
     }
   }

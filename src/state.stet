@@ -49,14 +49,14 @@ pub fn State.overlaps_another(self, dataset: Str, name: Str, layout: Layout) -> 
   claim result == any other: Text {
     other != name
       and @files.row((dataset, other)) is some(file)
-      and layouts.share_a_cell(file.layout.arcs(), layout.arcs())
+      and layouts.share_a_cell(file.layout.box(), layout.box())
   }
 
-  box = layout.arcs()
+  box = layout.box()
   for row in @files.all().under(dataset) {
     invariant every other: Text {
       if other != name and @files.row((dataset, other)) is some(file) {
-        _rest.rows_left().has((dataset, other)) or not layouts.share_a_cell(file.layout.arcs(), box)
+        _rest.rows_left().has((dataset, other)) or not layouts.share_a_cell(file.layout.box(), box)
       }
     }
 
@@ -77,7 +77,7 @@ pub spec fn State.is_valid(self) -> Bool {
           and (if file.content is some(content) { content.version <= @last_version })
           and every other: Text {
             if other != name and @files.row((dataset, other)) is some(another) {
-              not layouts.share_a_cell(another.layout.arcs(), file.layout.arcs())
+              not layouts.share_a_cell(another.layout.box(), file.layout.box())
             }
           }
       }

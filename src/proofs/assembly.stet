@@ -4,8 +4,8 @@ part of assembly
 // Along the first `levels` axes, the block begins at the box's cell number `cell`, and along the
 // first `thin` of them it has only that point. Along the others it's the whole box.
 spec fn is_narrowed(
-  block: PerAxis<Arc>,
-  box: PerAxis<Arc>,
+  block: PerAxis<Window>,
+  box: PerAxis<Window>,
   order: Order,
   cell: Int,
   thin: Int,
@@ -19,17 +19,16 @@ spec fn is_narrowed(
     if offsets.level_of(order, axis) >= levels {
       inner == outer
     } else {
-      inner.ring == outer.ring
-        and inner.first == outer.index(offset)
-        and offset + inner.count <= outer.count
+      offset + inner.count <= outer.count
+        and (every i in 0..inner.count { inner.index(i) == outer.index(offset + i) })
         and (offsets.level_of(order, axis) >= thin or inner.count == 1)
     }
   }
 }
 
 proof fn narrowed_is_stretch(
-  block: PerAxis<Arc>,
-  box: PerAxis<Arc>,
+  block: PerAxis<Window>,
+  box: PerAxis<Window>,
   order: Order,
   first: Int,
   level: Int,
@@ -57,8 +56,8 @@ proof fn narrowed_is_stretch(
 
 // A cell's position in the box is the block's own, plus the cell's position in the block.
 proof fn narrowed_cell(
-  block: PerAxis<Arc>,
-  box: PerAxis<Arc>,
+  block: PerAxis<Window>,
+  box: PerAxis<Window>,
   order: Order,
   first: Int,
   level: Int,
@@ -106,7 +105,7 @@ spec fn has_scattered(cells: [u8], run: Run, cell_size: Int, was: [u8], now: [u8
 }
 
 // Restates what `reads.runs` claims, for one byte of the block.
-proof fn runs_lead_to(layout: Layout, block: PerAxis<Arc>, order: Order, runs: [Run], to: Int) {
+proof fn runs_lead_to(layout: Layout, block: PerAxis<Window>, order: Order, runs: [Run], to: Int) {
   require every pair: Pair {
     is_same_byte(layout, pair.from, block, order, pair.to)
       == any run in runs { run.moves(layout.cell.size(), pair.from, pair.to) }
@@ -128,7 +127,7 @@ proof fn runs_lead_to(layout: Layout, block: PerAxis<Arc>, order: Order, runs: [
 }
 
 // A byte of a block has the same origin, and the same byte of the fill, as it does in the slice.
-proof fn stretch_has_same_bytes(slice: Slice, block: PerAxis<Arc>, first: Int, to: Int) {
+proof fn stretch_has_same_bytes(slice: Slice, block: PerAxis<Window>, first: Int, to: Int) {
   spec size = slice.grid.cell.size()
 
   require is_stretch_of(block, slice.box, slice.order, first),
@@ -162,7 +161,7 @@ proof fn repeats_its_bytes(fill: [u8], count: Int) {
 
 proof fn reads_stay_near(
   layout: Layout,
-  block: PerAxis<Arc>,
+  block: PerAxis<Window>,
   order: Order,
   runs: [Run],
   merging: Merging,
@@ -191,7 +190,7 @@ proof fn reads_stay_near(
 // What may be read for a block may be read for any range of cells that has the block in it.
 proof fn stretch_is_needed(
   slice: Slice,
-  block: PerAxis<Arc>,
+  block: PerAxis<Window>,
   first: Int,
   merging: Merging,
   low: Int,

@@ -1,11 +1,11 @@
 // Numbering an array's cells, and finding a numbered cell's position, undo each other.
 part of offsets
 
-pub spec fn is_inside(box: PerAxis<Arc>, at: Position) -> Bool {
+pub spec fn is_inside(box: PerAxis<Window>, at: Position) -> Bool {
   every axis: Axis { 0 <= at.along(axis) < box.along(axis).count }
 }
 
-pub spec fn position_of(box: PerAxis<Arc>, order: Order, cell: Int) -> Position {
+pub spec fn position_of(box: PerAxis<Window>, order: Order, cell: Int) -> Position {
   opaque
 
   require cell >= 0
@@ -20,7 +20,7 @@ pub spec fn position_of(box: PerAxis<Arc>, order: Order, cell: Int) -> Position 
 }
 
 // A cell's number, in an array that has only the first `levels` axes.
-pub spec fn number(box: PerAxis<Arc>, order: Order, at: Position, levels: Int) -> Int {
+pub spec fn number(box: PerAxis<Window>, order: Order, at: Position, levels: Int) -> Int {
   require 0 <= levels <= 4
 
   if levels == 0 { return 0 }
@@ -28,7 +28,7 @@ pub spec fn number(box: PerAxis<Arc>, order: Order, at: Position, levels: Int) -
   number(box, order, at, levels - 1) * box.along(axis).count + at.along(axis)
 }
 
-pub proof fn counts_every_cell(box: PerAxis<Arc>, order: Order) {
+pub proof fn counts_every_cell(box: PerAxis<Window>, order: Order) {
   claim cells_from(box, order, 0)
     == box.time.count * box.depth.count * box.latitude.count * box.longitude.count
 }
@@ -38,7 +38,7 @@ proof fn divides_twice(n: Int, a: Int, b: Int) {
   claim n / (a * b) == n / b / a
 }
 
-pub proof fn number_of_position(box: PerAxis<Arc>, order: Order, cell: Int, levels: Int) {
+pub proof fn number_of_position(box: PerAxis<Window>, order: Order, cell: Int, levels: Int) {
   require 0 <= cell < cells_from(box, order, 0), 0 <= levels <= 4
   claim number(box, order, position_of(box, order, cell), levels)
     == cell / cells_from(box, order, levels)
@@ -51,7 +51,7 @@ pub proof fn number_of_position(box: PerAxis<Arc>, order: Order, cell: Int, leve
   }
 }
 
-proof fn drops_axes(box: PerAxis<Arc>, order: Order, at: Position, levels: Int) {
+proof fn drops_axes(box: PerAxis<Window>, order: Order, at: Position, levels: Int) {
   require is_inside(box, at), 0 <= levels <= 4
   decreases 4 - levels
   claim number(box, order, at, levels) >= 0
@@ -72,7 +72,7 @@ proof fn drops_axes(box: PerAxis<Arc>, order: Order, at: Position, levels: Int) 
   }
 }
 
-pub proof fn position_of_number(box: PerAxis<Arc>, order: Order, at: Position) {
+pub proof fn position_of_number(box: PerAxis<Window>, order: Order, at: Position) {
   require is_inside(box, at)
   claim 0 <= number(box, order, at, 4) < cells_from(box, order, 0)
   claim every axis: Axis {
@@ -106,7 +106,7 @@ pub spec fn moved(at: Position, axis: Axis, to: Int) -> Position {
 }
 
 pub spec fn bytes_along(
-  box: PerAxis<Arc>,
+  box: PerAxis<Window>,
   order: Order,
   at: Position,
   cell_size: Int,
@@ -119,7 +119,7 @@ pub spec fn bytes_along(
 
 // A cell's offset is the sum of the strides that lead to it, in whatever order they're taken.
 pub proof fn sum_of_strides(
-  box: PerAxis<Arc>,
+  box: PerAxis<Window>,
   order: Order,
   at: Position,
   size: Int,
@@ -150,7 +150,7 @@ pub proof fn sum_of_strides(
 }
 
 // A position can also be found from what's left of the cell's number after the slower axes.
-pub proof fn next_position(box: PerAxis<Arc>, order: Order, cell: Int, level: Int) {
+pub proof fn next_position(box: PerAxis<Window>, order: Order, cell: Int, level: Int) {
   require cell >= 0, 0 <= level < 4
 
   spec outer = cells_from(box, order, level)
@@ -166,7 +166,7 @@ pub proof fn next_position(box: PerAxis<Arc>, order: Order, cell: Int, level: In
   division_is_unique(cell, outer, cell / inner / count, offset * inner + cell % inner)
 }
 
-pub proof fn starts_a_row(box: PerAxis<Arc>, order: Order, cell: Int, level: Int) {
+pub proof fn starts_a_row(box: PerAxis<Window>, order: Order, cell: Int, level: Int) {
   require cell >= 0, 0 <= level <= 4, cell % cells_from(box, order, level) == 0
   decreases 4 - level
   claim every i in level..4 { position(box, order, cell, order[i]) == 0 }
@@ -191,7 +191,7 @@ pub spec fn added(a: Position, b: Position) -> Position {
   }
 }
 
-pub spec fn points_of(box: PerAxis<Arc>, order: Order, cell: Int) -> PerAxis<Int> {
+pub spec fn points_of(box: PerAxis<Window>, order: Order, cell: Int) -> PerAxis<Int> {
   opaque
 
   require cell >= 0
@@ -205,19 +205,19 @@ pub spec fn points_of(box: PerAxis<Arc>, order: Order, cell: Int) -> PerAxis<Int
   }
 }
 
-pub proof fn shares_a_cell(layout: Layout, box: PerAxis<Arc>, order: Order, to: Int) {
+pub proof fn shares_a_cell(layout: Layout, box: PerAxis<Window>, order: Order, to: Int) {
   require to >= 0, holds(layout, box, order, to)
 
   spec cell = points_of(box, order, to / layout.cell.size())
-  claim layouts.has_cell(layout.arcs(), cell) and layouts.has_cell(box, cell)
+  claim layouts.has_cell(layout.box(), cell) and layouts.has_cell(box, cell)
 
   prove every axis: Axis {
     layout.extents.along(axis).arc.has(cell.along(axis)) and box.along(axis).has(cell.along(axis))
   }
 }
 
-pub proof fn holds_nothing(layout: Layout, box: PerAxis<Arc>, order: Order) {
-  require not layouts.share_a_cell(layout.arcs(), box)
+pub proof fn holds_nothing(layout: Layout, box: PerAxis<Window>, order: Order) {
+  require not layouts.share_a_cell(layout.box(), box)
   claim every to in 0..cells_from(box, order, 0) * layout.cell.size() {
     not holds(layout, box, order, to)
   } by {
@@ -225,7 +225,7 @@ pub proof fn holds_nothing(layout: Layout, box: PerAxis<Arc>, order: Order) {
   }
 }
 
-proof fn same_position_is_same_cell(box: PerAxis<Arc>, order: Order, a: Int, b: Int) {
+proof fn same_position_is_same_cell(box: PerAxis<Window>, order: Order, a: Int, b: Int) {
   require 0 <= a < cells_from(box, order, 0), 0 <= b < cells_from(box, order, 0)
   require every axis: Axis {
     position(box, order, a, axis) == position(box, order, b, axis)

@@ -193,12 +193,12 @@ proof fn Leg.one_more_run(
   }
 }
 
-spec fn are_legs(legs: PerAxis<Leg>, layout: Layout, block: PerAxis<Arc>, order: Order) -> Bool {
+spec fn are_legs(legs: PerAxis<Leg>, layout: Layout, block: PerAxis<Window>, order: Order) -> Bool {
   every axis: Axis {
     leg = legs.along(axis)
     leg.extent == layout.extents.along(axis)
       and leg.window == block.along(axis)
-      and leg.in_file == offsets.stride(layout.arcs(), layout.order, axis) * layout.cell.size()
+      and leg.in_file == offsets.stride(layout.box(), layout.order, axis) * layout.cell.size()
       and leg.in_block == offsets.stride(block, order, axis) * layout.cell.size()
   }
 }
@@ -206,18 +206,18 @@ spec fn are_legs(legs: PerAxis<Leg>, layout: Layout, block: PerAxis<Arc>, order:
 proof fn leg_length(
   legs: PerAxis<Leg>,
   layout: Layout,
-  block: PerAxis<Arc>,
+  block: PerAxis<Window>,
   order: Order,
   level: Int,
 ) {
   require are_legs(legs, layout, block, order), 0 <= level < 4
 
   spec leg = legs.along(layout.order[level])
-  claim leg.length() == cells_from(layout.arcs(), layout.order, level) * layout.cell.size()
-  claim leg.in_file == cells_from(layout.arcs(), layout.order, level + 1) * layout.cell.size()
+  claim leg.length() == cells_from(layout.box(), layout.order, level) * layout.cell.size()
+  claim leg.in_file == cells_from(layout.box(), layout.order, level + 1) * layout.cell.size()
   claim leg.in_file >= 1
 
-  prove layout.arcs().along(layout.order[level]) == leg.extent.arc
+  prove layout.box().along(layout.order[level]) == leg.extent.arc.whole()
 }
 
 // Where one cell is in the file and in the block.
@@ -354,7 +354,7 @@ proof fn next_corners(legs: PerAxis<Leg>, order: Order, level: Int, corners: [Co
 proof fn whole_path(
   legs: PerAxis<Leg>,
   layout: Layout,
-  block: PerAxis<Arc>,
+  block: PerAxis<Window>,
   order: Order,
   cell: Positions,
   at: Int,
@@ -366,22 +366,16 @@ proof fn whole_path(
       layout.extents.along(axis)
         .shares(block.along(axis), cell.in_file.along(axis), cell.in_block.along(axis))
     })
-      and at == offsets.number(layout.arcs(), layout.order, cell.in_file, 4) * layout.cell.size()
+      and at == offsets.number(layout.box(), layout.order, cell.in_file, 4) * layout.cell.size()
       and to == offsets.number(block, order, cell.in_block, 4) * layout.cell.size())
 
-  offsets.sum_of_strides(
-    layout.arcs(),
-    layout.order,
-    cell.in_file,
-    layout.cell.size(),
-    layout.order,
-  )
+  offsets.sum_of_strides(layout.box(), layout.order, cell.in_file, layout.cell.size(), layout.order)
   offsets.sum_of_strides(block, order, cell.in_block, layout.cell.size(), layout.order)
   prove every axis: Axis { layout.order[offsets.level_of(layout.order, axis)] == axis }
   prove every axis: Axis {
     offsets.bytes_along(block, order, cell.in_block, layout.cell.size(), axis)
         == cell.in_block.along(axis) * legs.along(axis).in_block
-      and offsets.bytes_along(layout.arcs(), layout.order, cell.in_file, layout.cell.size(), axis)
+      and offsets.bytes_along(layout.box(), layout.order, cell.in_file, layout.cell.size(), axis)
         == cell.in_file.along(axis) * legs.along(axis).in_file
   }
 
@@ -391,7 +385,7 @@ proof fn whole_path(
 proof fn last_corner(
   legs: PerAxis<Leg>,
   layout: Layout,
-  block: PerAxis<Arc>,
+  block: PerAxis<Window>,
   order: Order,
   from: Int,
   to: Int,
@@ -405,11 +399,11 @@ proof fn last_corner(
 
   if is_shared {
     spec cell = Positions {
-      in_file: offsets.position_of(layout.arcs(), layout.order, from / size),
+      in_file: offsets.position_of(layout.box(), layout.order, from / size),
       in_block: offsets.position_of(block, order, to / size),
     }
 
-    offsets.number_of_position(layout.arcs(), layout.order, from / size, 4)
+    offsets.number_of_position(layout.box(), layout.order, from / size, 4)
     offsets.number_of_position(block, order, to / size, 4)
     whole_path(legs, layout, block, order, cell, from - byte, to - byte)
     prove leads_to(legs, layout.order, 4, cell, from - byte, to - byte)
@@ -419,9 +413,9 @@ proof fn last_corner(
     if leads_to(legs, layout.order, 4, cell, from - byte, to - byte) { is_shared }
   } by {
     whole_path(legs, layout, block, order, cell, from - byte, to - byte)
-    offsets.position_of_number(layout.arcs(), layout.order, cell.in_file)
+    offsets.position_of_number(layout.box(), layout.order, cell.in_file)
     offsets.position_of_number(block, order, cell.in_block)
-    index_splits(offsets.number(layout.arcs(), layout.order, cell.in_file, 4), byte, size)
+    index_splits(offsets.number(layout.box(), layout.order, cell.in_file, 4), byte, size)
     index_splits(offsets.number(block, order, cell.in_block, 4), byte, size)
   }
 }
@@ -429,7 +423,7 @@ proof fn last_corner(
 proof fn last_corners(
   legs: PerAxis<Leg>,
   layout: Layout,
-  block: PerAxis<Arc>,
+  block: PerAxis<Window>,
   order: Order,
   corners: [Corner],
 ) {
