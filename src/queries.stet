@@ -2,26 +2,29 @@
 import time
 import url
 import server/http
+import ./arcs { Stride }
 import ./axes { Axis, Coordinate, PerAxis, per_axis }
 import ./descriptions { invalid }
 import ./grids { Grid }
 import ./layouts { Order }
 import ./selection { Choice, Range }
 
-// An axis that's left out is taken whole. `order` is the storage order of the slice.
+// An axis that's left out is taken whole. `order` is the storage order of the slice, and `stride`
+// thins it, as in latitude:12,longitude:12.
 pub data Query is http.Query {
   time: Text?,
   depth: Text?,
   latitude: Text?,
   longitude: Text?,
   order: Text?,
+  stride: Text? = none,
 }
 
 // Refuses the fields that reading a Query would drop: one that it doesn't have, or with no value.
 pub fn check_fields(request: http.Request) {
   for field in url.parse_query(request.target().cut('?').1 else "") {
-    if Axis.from_name(field.name) is none and field.name != "order" {
-      fail invalid(field.name, "isn't one of longitude, latitude, depth, time and order")
+    if Axis.from_name(field.name) is none and field.name != "order" and field.name != "stride" {
+      fail invalid(field.name, "isn't one of longitude, latitude, depth, time, order and stride")
     }
 
     if field.value.is_empty() {
@@ -37,6 +40,7 @@ fn Query.along(self, axis: Axis) -> Text? {
 pub fn Query.encoded(self) -> Text {
   var pairs = Axis.all.filter_map(axis => "{axis.name}={(try @along(axis)).percent_encode()}")
   pairs.push("order={@storage_order().map(axis => axis.name).join(",")}")
+  if @stride is some(text) { pairs.push("stride={text}") }  // One that's valid needs no escaping.
   pairs.join("&")
 }
 
@@ -56,6 +60,24 @@ fn parse_order(names: Str) -> Order? {
   var order = List<Axis>()
   for name in names.split(',') { order.push(try Axis.from_name(name)) }
   Order.of(order)
+}
+
+pub fn Query.strides(self) -> PerAxis<Stride> {
+  var given = Map<Axis, Stride>()
+  if @stride is some(text) {
+    for pair in text.split(',') {
+      (axis, stride) = parse_stride(pair)
+        else fail invalid("stride", "must have AXIS:N pairs, where N is 1 to 1000000")
+      if given.put(axis, stride) is not none { fail invalid("stride", "names an axis twice") }
+    }
+  }
+
+  per_axis(axis => given.get(axis) else 1)
+}
+
+fn parse_stride(pair: Str) -> (Axis, Stride)? {
+  (name, digits) = pair.cut(':')
+  (try Axis.from_name(name), try Stride.of(try digits?.parse_digits(10)))
 }
 
 fn parse_choice(axis: Axis, text: Str) -> Choice {

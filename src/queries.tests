@@ -1,5 +1,5 @@
 // Asks the server for slices of README.md's example, with queries that are right and wrong.
-import server/scenarios { Reply, anonymous }
+import server/scenarios { Reply, anonymous, kill, start }
 import ./scenes { Sketch, is_refused }
 
 with scenarios
@@ -8,16 +8,20 @@ fn with_example(scene: fn()) {
   scenes.with_server(() => {
     year = `{"start":"2026-01-01T12:00:00Z","step":86400,"count":365}`
     expect scenes.declare(Sketch { time: year }).status() == 201
-    _ = scenes.add_file("jan-01", Sketch {
-      time: `{"values":["2026-01-01T12:00:00Z"]}`,
-      depth: `{"values":[0.5]}`,
-      latitude: `{"values":[30,0]}`,
-      longitude: `{"start":0,"step":90,"count":4}`,
-    })
-
-    expect scenes.put_bytes("jan-01", "a0a1a2a3b0b1b2b3").status() == 200
+    store_january("01", "a0a1a2a3b0b1b2b3")
     scene()
   })
+}
+
+fn store_january(day: Str, bytes: Str) {
+  _ = scenes.add_file("jan-{day}", Sketch {
+    time: `{"values":["2026-01-` + day + `T12:00:00Z"]}`,
+    depth: `{"values":[0.5]}`,
+    latitude: `{"values":[30,0]}`,
+    longitude: `{"start":0,"step":90,"count":4}`,
+  })
+
+  expect scenes.put_bytes("jan-{day}", bytes).status() == 200
 }
 
 fn ask(query: Str) -> Reply { anonymous().get("/datasets/sea/slice?{query}") }
@@ -30,12 +34,12 @@ test "an unknown field is refused, with a list of the known ones" {
   with_example(() => {
     reply = ask("lon=80..-100&depth=0..1&time=2026-01-01")
     expect is_invalid(reply, "lon")
-    for name in ["longitude", "latitude", "depth", "time", "order"] {
+    for name in ["longitude", "latitude", "depth", "time", "order", "stride"] {
       expect reply.text_at("message").contains(name)
     }
 
     expect is_invalid(ask("Longitude=0"), "Longitude")
-    expect is_invalid(ask("time=2026-01-01&stride="), "stride")
+    expect is_invalid(ask("time=2026-01-01&step="), "step")
     expect is_invalid(ask("=5"), "") and is_invalid(ask("="), "")
   })
 }
@@ -45,6 +49,7 @@ test "a field with no value is refused" {
     expect is_invalid(ask("depth=&time=2026-01-01"), "depth")
     expect is_invalid(ask("depth&time=2026-01-01"), "depth")
     expect is_invalid(ask("order="), "order")
+    expect is_invalid(ask("time=2026-01-01&stride="), "stride")
     expect is_invalid(ask("depth=10&depth="), "depth")
   })
 }
@@ -65,7 +70,7 @@ const example_link = "/datasets/sea/slice/1-31f2c61f8d6328e178898f535a011715"
 test "a link that was given out keeps its bytes, whatever a download tool adds to it" {
   with_example(() => {
     expect ask("longitude=80..-100&depth=0..1&time=2026-01-01").text_at("url") == example_link
-    for extra in ["", "&_=1", "&_", "&latitude="] {
+    for extra in ["", "&_=1", "&_", "&latitude=", "&stride="] {
       expect anonymous().get(example_link + extra).status() == 200
       expect anonymous().get(example_link + extra).body == "....b1b2a1a2"
       part = anonymous().with_header("range", "bytes=4-7").get(example_link + extra)
@@ -74,13 +79,15 @@ test "a link that was given out keeps its bytes, whatever a download tool adds t
   })
 }
 
-// Each value narrows the example's axis to `count` points, or reverses its order.
+// Each value narrows the example's axis to `count` points, or reverses its order, or keeps
+// every second day.
 table Known | value: Str                      | count: Int {
   time      | "2026-01-01..2026-01-05"        | 5
   depth     | "10"                            | 1
   latitude  | "0..30"                         | 2
   longitude | "80..-100"                      | 2
   order     | "longitude,latitude,depth,time" | 0
+  stride    | "time:2"                        | 0
 }
 
 type Stray = Text where it.size <= 12 and Known.from_name(it) is none
@@ -119,7 +126,8 @@ fn check_obeyed(slice: Reply, fields: [Field]) {
   var order = [(Known.time, 365), (Known.depth, 3), (Known.latitude, 3), (Known.longitude, 4)]
   if fields.any(field => field.known == :order) { order.reverse() }
   for i, (axis, whole) in order {
-    count = if fields.any(field => field.known == axis) { axis.count } else { whole }
+    var count = if fields.any(field => field.known == axis) { axis.count } else { whole }
+    if axis == :time and fields.any(field => field.known == :stride) { count = (count + 1) / 2 }
     expect slice.text_at("order.{i}") == axis.name and slice.int_at("shape.{i}") == count
   }
 }
@@ -225,5 +233,87 @@ test "a ~ with no value, a bad one or a range is refused" {
     expect is_invalid(ask("time=~"), "time")
     expect is_invalid(ask("time=~2026-01-01..2026-01-02"), "time")
     expect is_invalid(ask("time=~2030-01-01&latitude=~91"), "latitude")
+  })
+}
+
+test "a stride counts on across the seam, in any order and for any range of bytes" {
+  with_example(() => {
+    surface = "longitude=80..79&depth=~0&time=2026-01-01"
+    halved = ask("{surface}&stride=longitude:2,latitude:2")
+    expect values(halved, "latitude") == "[-30,30]" and values(halved, "longitude") == "[90,270]"
+    expect halved.int_at("size") == 8 and bytes_of(halved) == "....a1a3"
+
+    thirds = ask("{surface}&stride=longitude:3")
+    expect values(thirds, "longitude") == "[90,360]" and bytes_of(thirds) == "....b1b0a1a0"
+    part = anonymous().with_header("range", "bytes=5-8").get(thirds.text_at("url"))
+    expect part.status() == 206 and part.body == "1b0a"
+
+    turned = ask("{surface}&stride=longitude:3&order=time,depth,longitude,latitude")
+    expect bytes_of(turned) == "..b1a1..b0a0"
+  })
+}
+
+test "a stride thins a whole axis by its points, however they're spaced" {
+  with_example(() => {
+    weekly = ask("stride=time:7")
+    expect weekly.json_at("shape") == "[53,3,3,4]"
+    expect weekly.text_at("axes.time.values.52") == "2026-12-31T12:00:00Z"
+
+    sparse = ask("stride=depth:2,time:1000000")
+    expect sparse.json_at("shape") == "[1,2,3,4]" and values(sparse, "time") == new_year_noon
+    expect values(sparse, "depth") == "[0.5,200]"
+
+    expect ask("depth=~9&latitude=0&stride=depth:5,latitude:02").json_at("shape") == "[365,1,1,4]"
+  })
+}
+
+test "a stride with an unknown or repeated axis, a bad N or an empty pair is refused" {
+  invalid = [
+    "12",
+    "lon:2",
+    "time:0",
+    "time:1.5",
+    "time:1000001",
+    "time:2,",
+    "time:2,time:2",
+    "time:1,time:1",
+    ",time:2",
+    "time",
+    "time:",
+    "time:%2B2",
+    "time:-2",
+    "time:1e3",
+    "time:2:2",
+    "time:2,%20depth:2",
+    "time:18446744073709551618",
+  ]
+
+  with_example(() => {
+    for text in invalid { expect is_invalid(ask("stride={text}"), "stride") }
+    expect is_invalid(ask("depth=~296&stride=12"), "stride")
+  })
+}
+
+test "a thinned link depends only on the files that hold a kept cell" {
+  with_example(() => {
+    store_january("02", "c0c1c2c3d0d1d2d3")
+    store_january("03", "e0e1e2e3f0f1f2f3")
+    slice = ask("longitude=0&latitude=30&depth=0.5&time=2026-01-01..2026-01-06&stride=time:2")
+    expect values(slice, "time")
+      == `["2026-01-01T12:00:00Z","2026-01-03T12:00:00Z","2026-01-05T12:00:00Z"]`
+    expect slice.json_at("files") == `["jan-01","jan-03"]` and bytes_of(slice) == "a0e0.."
+
+    expect scenes.put_bytes("jan-02", "C0C1C2C3D0D1D2D3").status() == 200
+    expect bytes_of(slice) == "a0e0.."
+    expect scenes.staff().delete("/datasets/sea/files/jan-02").status() == 204
+    store_january("05", "g0g1g2g3h0h1h2h3")
+    kill()
+    start([])
+    expect bytes_of(slice) == "a0e0.."
+
+    url = slice.text_at("url")
+    expect is_refused(anonymous().get(url.replace("time:2", "time:4")), 410, "slice_gone")
+    expect scenes.staff().delete("/datasets/sea/files/jan-03").status() == 204
+    expect is_refused(anonymous().get(url), 410, "slice_gone")
   })
 }

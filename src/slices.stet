@@ -61,12 +61,13 @@ fn as_of(state: State, dataset: Str, query: Query, version: Int) -> Slice {
   grid = state.grid(dataset)
   choices = query.choices(grid)
   order = query.storage_order()
+  strides = query.strides()
   selected = selection.select(grid, choices) catch e {
     empty = error.new(422, "has none of the dataset's points", code: "empty_slice")
     fail error.with_field(empty, e.axis.name)
   }
 
-  box = per_axis(axis => selected.along(axis).whole())
+  box = per_axis(axis => selected.along(axis).thinned(strides.along(axis)))
   var sources = List<Source>()
   for row in state.files.all().under(dataset) {
     invariant every source in sources {
@@ -142,7 +143,14 @@ pub fn Slice.coordinates(self, axis: Axis) -> List<Coordinate> {
 pub fn Slice.id(self) -> Text {
   var hash = sha256.Sha256.new()
   hash.add(json.encode((@grid.cell.format, @grid.cell.fill, @sources.size)))
-  for axis in @order { hash.add(json.encode((axis.name, @coordinates(axis)))) }
+  for axis in @order {
+    hash.add(json.encode((axis.name, @coordinates(axis))))
+
+    // Links that were given out before there were strides have to keep their ids.
+    stride = @box.along(axis).stride
+    if stride != 1 { hash.add(json.encode(("stride", stride))) }
+  }
+
   for source in @sources {
     hash.add(source.content().sha256)
     for axis in source.file.layout.order {
