@@ -123,18 +123,36 @@ fn any_range(edit rng: Rng, points: [Int], axis: Int) -> (Text?, List<Int>) {
   (text, points.filter(point => low <= point <= high))
 }
 
-// Returns a slice, and the coordinates that it should have along each axis.
-fn World.any_slice(self, edit rng: Rng) -> (Slice, List<List<Int>>) {
-  ranges = List.filled_by(4, axis => any_range(edit rng, @points[axis], axis))
+// Returns a value with a ~, which is less than half a gap from the point that it should get.
+fn any_value(edit rng: Rng, points: [Int], axis: Int) -> (Text?, List<Int>) {
+  var point = points[rng.below(points.size)]
+  if axis == longitude { point = point.floor_mod(360) + 360 * (rng.below(3) - 1) }
+  millis = point * 1000 + if points.size == 1 { 0 } else { rng.below(999) - 499 }
+  (if axis == 0 { "~{Moment.from_ms(millis)}" } else { "~{F64(millis) / 1000.0}" }, [point])
+}
+
+// Returns a slice, and the coordinates that it should have along each axis. One that's sampled has
+// strides, and may have nearest points.
+fn World.any_slice(self, edit rng: Rng, is_sampled: Bool) -> (Slice, List<List<Int>>) {
+  ranges = List.filled_by(4, axis => if is_sampled and rng.below(6) == 0 {
+    any_value(edit rng, @points[axis], axis)
+  } else {
+    any_range(edit rng, @points[axis], axis)
+  })
+
+  strides = List.filled_by(4, _ => if is_sampled { [1, 1, 2, 2, 3, 5][rng.below(6)] } else { 1 })
+  pairs = Axis.all.map(axis => "{axis.name}:{strides[Int(axis)]}")
   query = Query {
     time: ranges[0].0,
     depth: ranges[1].0,
     latitude: ranges[2].0,
     longitude: ranges[3].0,
     order: any_order(edit rng).map(axis => axis.name).join(","),
+    stride: if is_sampled { pairs.join(",") } else { none },
   }
 
-  (slices.latest(@state, "sea", query), ranges.map(range => range.1))
+  kept = List.filled_by(4, axis => ranges[axis].1.chunks(strides[axis]).map(chunk => chunk[0]))
+  (slices.latest(@state, "sea", query), kept)
 }
 
 fn World.bytes_at(self, place: [Int]) -> List<u8> {
@@ -180,10 +198,13 @@ fn any_byte_range(edit rng: Rng, size: Int) -> (Int, Int) {
 
 test "a slice has the stored bytes or the fill for each of its coordinates" (seed: u64) {
   var rng = random.new(seed)
-  world = any_world(edit rng)
+  (world, is_sampled) = (any_world(edit rng), each(false, true))
   for _ in 0..5 {
-    (slice, values) = world.any_slice(edit rng)
+    (slice, values) = world.any_slice(edit rng, is_sampled)
     for axis in Axis.all { expect slice.coordinates(axis) == in_units(values, axis) }
+
+    holders = places(values, slice.order).filter_map(place => (try world.stored.get(place)).0)
+    expect Set.of(slice.sources.map(source => source.name)) == Set.of(holders)
 
     whole = places(values, slice.order).flat_map(place => world.bytes_at(place))
     expect world.download(slice, 0, slice.size(), any_tuning(edit rng)).0 == whole
@@ -194,8 +215,8 @@ test "a slice has the stored bytes or the fill for each of its coordinates" (see
 
 test "only the cells of the range are read, and the short gaps between them" (seed: u64) {
   var rng = random.new(seed)
-  world = any_world(edit rng)
-  (slice, values) = world.any_slice(edit rng)
+  (world, is_sampled) = (any_world(edit rng), each(false, true))
+  (slice, values) = world.any_slice(edit rng, is_sampled)
   (first, end) = any_byte_range(edit rng, slice.size())
   size = world.cell.fill.size
   var needed = Set<(Text, Int)>()
@@ -217,8 +238,8 @@ test "only the cells of the range are read, and the short gaps between them" (se
 
 test "a small slice takes one read of each file" (seed: u64) {
   var rng = random.new(seed)
-  world = any_world(edit rng)
-  (slice, _) = world.any_slice(edit rng)
+  (world, is_sampled) = (any_world(edit rng), each(false, true))
+  (slice, _) = world.any_slice(edit rng, is_sampled)
   fetched = world.download(slice, 0, slice.size(), Tuning {}).1
   expect fetched.map(one => one.0) == slice.sources.map(source => source.name)
 }
@@ -242,6 +263,31 @@ test "slices that have the same id have the same bytes, even in different stores
     bytes = world.download(slice, 0, slice.size(), Tuning {}).0
     if seen.put(slice.id(), bytes) is some(earlier) { expect earlier == bytes }
   }
+}
+
+// The coordinates, the file's place in the grid and its bytes are all the same in both.
+test "a stride is part of a slice's id" {
+  ids = [([0, 10, 20], "longitude:2"), ([0, 20, 30], "longitude:1")].map(((points, stride)) => {
+    var world = empty_world([[0], [0], [0], points], Cell { format: "any", fill: [0] })
+    grid = world.state.grid("sea")
+    order: Order = [:time, :depth, :latitude, :longitude]
+    array = Array { cell: grid.cell, order, axes: per_axis(axis => in_units(world.points, axis)) }
+    content = Content { key: "all", sha256: "the same", version: 0 }
+    file = File { id: "all", layout: layouts.place(grid, array), content }
+    world.state.files.insert(("sea", "all"), Frozen.of(file))
+    query = Query {
+      time: none,
+      depth: none,
+      latitude: none,
+      longitude: "0..20",
+      order: none,
+      stride,
+    }
+
+    slices.latest(world.state, "sea", query).id()
+  })
+
+  expect ids[0] != ids[1]
 }
 
 // The byte at an offset of a made-up file, in which each cell of 7 bytes holds its own number.

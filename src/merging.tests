@@ -67,6 +67,14 @@ test "bytes with more than 4 KiB between them take a read each" {
   })
 }
 
+test "kept cells with 4 KiB of skipped ones between them take one read, and with more, one each" {
+  with_rows(1, 8197, 1, () => {
+    expect download(anonymous(), "stride=longitude:4097").1 == [Stretch { at: 0, end: 8195 }]
+    expect download(anonymous(), "stride=longitude:4098").1
+      == [0, 4098, 8196].map(at => Stretch { at, end: at + 1 })
+  })
+}
+
 test "a whole block of 131,072 cells and 1 MiB takes one read" {
   with_rows(256, 512, 8, () => {
     expect download(anonymous(), "").1 == [Stretch { at: 0, end: 1 << 20 }]
@@ -86,6 +94,10 @@ fn any_query(edit rng: Rng) -> Text {
   (south, west) = (rng.below(10), rng.below(12) * 30)
   "time={days}&depth={depths}&latitude={south}..{south + rng.below(10)}"
     + "&longitude={west}..{west + rng.below(360)}&order={any_order(edit rng).join(",")}"
+}
+
+fn any_strides(edit rng: Rng) -> Text {
+  any_order(edit rng).map(axis => "{axis}:{1 + rng.below(4)}").join(",")
 }
 
 fn joined_if_close(offsets: [Int], size: Int) -> List<Stretch> {
@@ -120,8 +132,8 @@ test "wanted bytes are fetched together if and only if they're within 4 KiB" (se
   }
 
   with_file(sketch, stored, () => {
-    for _ in 0..5 {
-      query = any_query(edit rng)
+    for round in 0..10 {
+      query = any_query(edit rng) + if round < 5 { "" } else { "&stride={any_strides(edit rng)}" }
       (bytes, fetched) = download(anonymous(), query)
       wanted = bytes.chunks(size).map(cell => Int(cell.be32(0) else panic("a cell has 4 bytes")))
       expect fetched == joined_if_close(wanted, size)

@@ -159,6 +159,7 @@ test "a link has the same bytes until one of its own uploads is gone" (steps: St
       model.take_step(step)
       model.ask("longitude=90..450")
       model.ask("longitude=180..-90&order=time,depth,longitude,latitude")
+      model.ask("longitude=0..359&stride=longitude:3,latitude:2")
       model.check_links()
     }
   })

@@ -124,6 +124,44 @@ def check_merged_reads(server):
         assert reads <= 100
 
 
+def check_sampling(server):
+    """A map at whole degrees wants 4 bytes in every 48, of one row in every 12."""
+    axes = {**AXES, "time": {"values": ["2026-01-01T12:00:00Z"]}, "depth": {"values": [0.5]}}
+    put_json("/datasets/top", {"cell": CELL, "axes": axes})
+    put_json("/datasets/top/files/all", {"cell": CELL, "order": list(axes), "axes": axes})
+    call("PUT", "/datasets/top/files/all/data", 200, array("I", range(LEVEL)).tobytes())
+
+    world = describe("stride=latitude:12,longitude:12", "top")
+    assert world["shape"] == [1, 1, 171, 360] and world["size"] == 246_240
+    assert world["axes"]["latitude"]["values"] == list(range(-80, 91))
+    assert world["axes"]["longitude"]["values"] == list(range(-180, 180))
+    expected = array("I", (12 * (y * COLUMNS + x) for y in range(171) for x in range(360))).tobytes()
+
+    # As for a bay, measure a second download.
+    for _ in range(2):
+        before = [counter(server, "io", name) for name in ("rchar", "syscr")]
+        assert call("GET", world["url"], 200).read() == expected
+    read, reads = (counter(server, "io", name) - was for name, was in zip(("rchar", "syscr"), before))
+    print(f"a map at whole degrees took {read} bytes in {reads} reads")
+    assert read <= 3_000_000 and reads <= 400
+
+    mooring = describe("longitude=~-5.03&latitude=~45.21", "top")
+    assert mooring["axes"]["longitude"]["values"] == [-5]
+    assert mooring["axes"]["latitude"]["values"] == [45.25]
+    assert call("GET", mooring["url"], 200).read() == array("I", [1503 * COLUMNS + 2100]).tobytes()
+
+
+def check_thinned_grid():
+    """This takes several blocks, and its strides divide neither the grid nor the way to a seam."""
+    thin = describe("longitude=100..460&stride=depth:2,latitude:5,longitude:7")
+    assert thin["shape"] == [3, (DEPTHS + 1) // 2, 409, 618]
+    times, depths, rows, columns = (thin["axes"][axis]["values"] for axis in thin["order"])
+    cells = (expected_cell(t, d, y, x) for t in times for d in depths for y in rows for x in columns)
+    expected = array("I", cells).tobytes()
+    assert call("GET", thin["url"], 200).read() == expected
+    assert call("GET", thin["url"], 206, headers={"range": "bytes=700001-"}).read() == expected[700_001:]
+
+
 def digest(*replies):
     found = hashlib.sha256()
     for reply in replies:
@@ -178,6 +216,10 @@ def check_longest_axes():
     assert whole["size"] == 72 * 10**15
     assert call("GET", whole["url"], 206, headers={"range": "bytes=-5"}).read() == b"\xff" * 5
 
+    thin = describe("depth=~17999.5&stride=time:2,latitude:1000000", "vast")
+    assert thin["shape"] == [500_000, 1, 1, 1] and thin["axes"]["depth"]["values"] == [17_999]
+    assert thin["axes"]["time"]["values"] == axes["time"]["values"][::2]
+
 
 if __name__ == "__main__":
     server = start()
@@ -189,6 +231,8 @@ if __name__ == "__main__":
         check_bay(server, "177..-178")  # the seam of the grid, and of one file
         check_bay(server, "-2..3")  # the seam of the other file
         check_merged_reads(server)
+        check_sampling(server)
+        check_thinned_grid()
         check_whole_grid(server)
         check_removal_during_download()
         check_longest_axes()
