@@ -48,7 +48,9 @@ pub fn Arc.whole(self) -> Window { Window { arc: self, stride: 1, count: @count 
 // The index that's `offset` kept points along the window.
 pub fn Window.index(self, offset: Int) -> Int {
   require 0 <= offset < @count
+  claim @has(result)
 
+  proof index_splits(offset, 0, @stride)
   @arc.index(offset * @stride)
 }
 
@@ -110,7 +112,7 @@ pub fn Extent.spans_in(self, window: Window) -> List<Span> {
 
   unthinned = @spans_along(window.arc)
   if window.stride == 1 { return unthinned }
-  unthinned.flat_map(span => @kept_of(span, window.stride))
+  unthinned.flat_map(span => @kept_of(span, window))
 }
 
 // A span pairs up the same points, and no shared point is left out or taken twice.
@@ -142,14 +144,48 @@ fn Extent.spans_along(self, arc: Arc) -> List<Span> {
   spans
 }
 
-// Returns the points of a span whose offsets are multiples of `stride`.
-fn Extent.kept_of(self, span: Span, stride: Stride) -> List<Span> {
+// Returns the points that a window keeps, of a span along its whole arc.
+fn Extent.kept_of(self, span: Span, window: Window) -> List<Span> {
+  proved require window.arc.ring == @arc.ring
+  proved require every i in 0..span.count { @pairs_up(window.arc.whole(), span, i) }
+  claim every kept in result {
+    kept.count == 1
+      and span.position <= kept.position < span.position + span.count
+      and @shares(window, kept.position, kept.offset)
+  }
+
+  claim every position in span.position..span.position + span.count {
+    if window.has(@index(position)) {
+      any kept in result { kept.position == position }
+    }
+  }
+
+  claim every i in 1..result.size { result[i - 1].position < result[i].position }
+
+  stride = window.stride
   lowest = if @is_reversed { span.offset - span.count + 1 } else { span.offset }
   (first, end) = (lowest.ceil_div(stride), (lowest + span.count).ceil_div(stride))
-  List.filled_by(end - first, i => {
+  found = List.filled_by(end - first, i => {
     offset = if @is_reversed { end - 1 - i } else { first + i }
     Span { position: span.position + (offset * stride - span.offset).abs(), offset, count: 1 }
   })
+
+  prove every position in span.position..span.position + span.count {
+    if window.has(@index(position)) {
+      any kept in found { kept.position == position }
+    }
+  } by {
+    spec along = span.offset + (position - span.position) * @direction()
+    prove @pairs_up(window.arc.whole(), span, position - span.position)
+    prove along == window.arc.offset_of(@index(position))
+    if along % stride == 0 {
+      spec offset = along / stride
+      prove offset * stride == along and first <= offset < end
+      prove found[if @is_reversed { end - 1 - offset } else { offset - first }].position == position
+    }
+  }
+
+  found
 }
 
 // Whether a position in a file and an offset in a window are the same point.

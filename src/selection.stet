@@ -124,8 +124,10 @@ pub spec fn label(axis: Axis, choice: Choice, point: Int) -> Int {
 
 // So even a whole turn has to begin at the first point that's east of the range's western end.
 spec fn rises(axis: Axis, points: [Coordinate], choice: Choice, arc: Arc) -> Bool {
-  arc.ring == points.size and every i in 1..arc.count {
-    label(axis, choice, points[arc.index(i - 1)]) < label(axis, choice, points[arc.index(i)])
+  arc.ring == points.size and every j in 0..arc.count {
+    every i in 0..j {
+      label(axis, choice, points[arc.index(i)]) < label(axis, choice, points[arc.index(j)])
+    }
   }
 }
 
@@ -169,6 +171,9 @@ fn eastward(points: Points, range: Range) -> Arc {
 
 // How far a point is above a value, or below it if negative. Longitudes go the shorter way round.
 fn displacement(axis: Axis, value: Coordinate, point: Coordinate) -> Int {
+  claim result == label(axis, :near(value), point) - value
+  claim result.abs() == distance(axis, point, value)
+
   if axis != :longitude { return point - value }
   (point - value + half_turn).floor_mod(full_turn) - half_turn
 }
@@ -180,6 +185,16 @@ fn nearest(axis: Axis, points: Points, value: Coordinate) -> Int {
 
   at = if axis == :longitude { axes.east_of(points[0], value) } else { value }
   next = points.partition_point(point => point <= at)
+
+  // Each point's distance, going west from the value and going east.
+  prove if axis == :longitude {
+    every i in 0..points.size {
+      (value - points[i]).floor_mod(full_turn)
+          == at - points[i] + (if i < next { 0 } else { full_turn })
+        and (points[i] - value).floor_mod(full_turn)
+          == points[i] - at + (if points[i] < at { full_turn } else { 0 })
+    }
+  }
 
   // Beyond either end, the candidates are the two ends.
   (before, after) = if 0 < next < points.size { (next - 1, next) } else { (points.size - 1, 0) }
