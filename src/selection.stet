@@ -37,6 +37,12 @@ fn choose(axis: Axis, points: Points, choice: Choice) -> Arc {
   claim if succeeds { rises(axis, points, choice, result) }
   claim if fails { has_no_points(axis, points, choice) }
 
+  // A mooring is never given a point that's over half of the axis's widest gap away.
+  claim if succeeds and choice is :near(value) {
+    away = distance(axis, points[result.first], value)
+    away == 0 or any i in 1..points.size { 2 * away <= points[i] - points[i - 1] }
+  }
+
   match choice {
     :within(range) if axis == :longitude => eastward(points, range)
     :within(range) => between(axis, points, range)
@@ -88,7 +94,7 @@ spec fn is_empty(axis: Axis, points: [Coordinate], range: Range) -> Bool {
   every i in 0..points.size { not includes(axis, range, points[i]) }
 }
 
-spec fn distance(axis: Axis, a: Int, b: Int) -> Int {
+pub spec fn distance(axis: Axis, a: Int, b: Int) -> Int {
   if axis != :longitude { return max(a - b, b - a) }
   min((a - b).floor_mod(full_turn), (b - a).floor_mod(full_turn))
 }

@@ -57,6 +57,9 @@ pub fn pinned(state: State, dataset: Str, query: Query, id: Str) -> Slice {
 fn as_of(state: State, dataset: Str, query: Query, version: Int) -> Slice {
   claim if succeeds { state.datasets.row(dataset) == result.grid }
   claim if succeeds { has_sources(state, dataset, result, version) }
+  claim if succeeds {
+    every axis: Axis { result.box.along(axis).stride == query.strides().along(axis) }
+  }
 
   grid = state.grid(dataset)
   choices = query.choices(grid)
@@ -128,6 +131,13 @@ pub fn Slice.size(self) -> Int {
 pub fn Slice.coordinates(self, axis: Axis) -> List<Coordinate> {
   claim result.size == @box.along(axis).count
   claim every i in 1..result.size { result[i - 1] < result[i] }
+
+  // No point of the axis is nearer to a value than the one that it's given.
+  claim if @choices.along(axis) is :near(value) {
+    result.size == 1 and every point in @grid.axes.along(axis) {
+      max(result[0] - value, value - result[0]) <= selection.distance(axis, point, value)
+    }
+  }
 
   // They're in the order of the bytes: each cell's position in this list names its own grid point.
   claim every cell in 0..offsets.cells_from(@box, @order, 0) {
