@@ -174,17 +174,15 @@ fn Extent.kept_of(self, span: Span, window: Window) -> List<Span> {
     Span { position: span.position + (offset * stride - span.offset).abs(), offset, count: 1 }
   })
 
+  // A kept point's offset along the arc says where it is in the list.
   prove every position in span.position..span.position + span.count {
     if window.has(@index(position)) {
       any kept in found { kept.position == position }
     }
   } by {
     spec along = span.offset + (position - span.position) * @direction()
-    prove @pairs_up(window.arc.whole(), span, position - span.position)
-    prove along == window.arc.offset_of(@index(position))
     if along % stride == 0 {
       spec offset = along / stride
-      prove offset * stride == along and first <= offset < end
       prove found[if @is_reversed { end - 1 - offset } else { offset - first }].position == position
     }
   }

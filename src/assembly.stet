@@ -49,7 +49,6 @@ pub fn send<E>(
   cell_size = slice.grid.cell.size()
   max_cells = min(tuning.max_block_cells, tuning.max_block_bytes / cell_size)
   end_cell = end.ceil_div(cell_size)
-  proof offsets.counts_every_cell(slice.box, slice.order)
   prove end_cell <= cells_from(slice.box, slice.order, 0)
   var cell = first / cell_size, next = first, buffer = List<u8>()
   while cell < end_cell {
@@ -181,7 +180,6 @@ fn block_at(box: PerAxis<Window>, order: Order, cell: Int, max_cells: Int) -> Pe
   claim cells_from(result, order, 0) <= max_cells
   claim is_stretch_of(result, box, order, cell)
 
-  proof offsets.counts_every_cell(box, order)
   var block = box, stride = arcs.cells_in(box), rest = cell
   for level, axis in order {
     invariant stride == cells_from(box, order, level) and rest == cell % stride

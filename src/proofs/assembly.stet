@@ -76,7 +76,6 @@ proof fn narrowed_cell(
   spec corner = offsets.position_of(box, order, first)
   spec inner = offsets.position_of(block, order, cell)
   spec outer = offsets.added(corner, inner)
-  prove every axis: Axis { order[offsets.level_of(order, axis)] == axis }
   prove every axis: Axis {
     0 <= outer.along(axis) < box.along(axis).count
       and block.along(axis).index(inner.along(axis)) == box.along(axis).index(outer.along(axis))
