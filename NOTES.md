@@ -65,8 +65,8 @@
   short. If it hasn't begun, it gets 410, or 503 if the bytes are the same and a retry will work.
 - A download gets 500 if one of its arrays is missing from the disk, or too short. If the response has
   already begun, it's cut short instead.
-- A download holds about 2 MB while its client is slow, or 7 MB with 100,000 files. Once memory is
-  short, new ones get 503.
+- A download holds about 2 MB while its client is slow, or 7 MB with 100,000 files. It takes a few MB
+  more while it reads scattered cells, as with a stride. Once memory is short, new ones get 503.
 - A request for several byte ranges at once gets the whole slice.
 - A name has up to 200 letters, digits, `-`, `_` and `.`, and doesn't begin with `.`. Any other gets
   404.
