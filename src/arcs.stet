@@ -42,7 +42,7 @@ pub data Window { arc: Arc, stride: Stride, count: PointCount }
 pub fn Arc.thinned(self, stride: Stride) -> Window {
   // It's the whole arc with the skipped points left out, and it stops only where the arc does.
   claim result.arc == self and result.stride == stride and result.count * stride >= @count
-  claim every i in 0..result.count { result.index(i) == @whole().index(i * stride) }
+  claim every i in 0..result.count { result.index(i) == @index(i * stride) }
 
   Window { arc: self, stride, count: @count.ceil_div(stride) }
 }
