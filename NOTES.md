@@ -1,11 +1,7 @@
 # Notes
 
 ## Open questions
-- Should `~` refuse a value in a wide hole inside an axis? A dataset lists its values sorted, so a
-  regional grid that's declared as 170, 180 and -170 has its ends at -170 and 180, and the rest of the
-  globe lies between two of its points. There `longitude=~0` gets -170. Declared as 170, 180 and 190,
-  it gets 422. For now only the listed ends refuse a value, and README.md tells staff how to number
-  such a grid.
+None.
 
 ## Rules that must always hold
 1. Every cell that I get has exactly the bytes that were stored for its coordinate, and a cell that
@@ -25,6 +21,8 @@
     out.
 11. When I ask for the nearest point, no point of that axis is nearer than the one I get.
 12. Skipped cells aren't read, except in a short gap between kept ones.
+13. Adding times never moves, changes or loses a cell that I've stored.
+14. A grid changes only by gaining times after its last, and a request that's refused changes nothing.
 
 ## Other rules
 - A cell's `size` is the bytes in one cell. The spacing of the cells is part of each axis's description.
@@ -41,8 +39,9 @@
 - A file that has only every second point of the grid is incompatible.
 - A file takes up its cells as soon as it's described, so an overlap is refused then. They read as
   the fill value until its bytes are uploaded.
-- A dataset's grid and a file's description never change. Sending the same one again gets 204, and
-  another gets 409. To correct one, remove it first.
+- A file's description never changes. Sending the same one again gets 204, even after times were
+  added, and another gets 409. To correct one, or a grid, remove it first.
+- A grid that's over a limit gets 400, even if it would also get 409.
 - A write that repeats an `idempotency-key` gets the first reply, and isn't done again. An upload of
   bytes ignores the key.
 - An upload that's cut short has to be sent again from its start.
@@ -54,12 +53,15 @@
 - With `~`, a tie goes to the earlier, shallower, southern or western point. That's settled before the
   value is held against an end, so a tie between the two ends of a grid's longitudes gets 422 if the
   point to its west is too far.
-- An axis's ends are its lowest and highest values. On an axis of one point, `~` takes only that
-  point's own value, or another number for the same meridian.
+- An axis's ends are its lowest and highest values, and only they refuse a `~` value, however wide a
+  gap between two points is. On an axis of one point, `~` takes only that point's own value, or
+  another number for the same meridian.
 - A stride's N may have leading zeros. A query that can't be read gets 400, even if it would also get
   422.
 - Wanted bytes with up to 4 KiB between them are fetched in one read, of up to 1 MiB, if they're in the
   same block. A block is a box of the slice with up to 131,072 kept cells and 1 MiB.
+- A link never gains times that were added after it was given, even if its query has no `time`, or one
+  that would now reach them. A query whose slice is the same as before gets the same link.
 - A slice's link doesn't expire, but gets 404 once its dataset has been removed.
 - If a file is uploaded again or removed during a download that still needs it, the response is cut
   short. If it hasn't begun, it gets 410, or 503 if the bytes are the same and a retry will work.
