@@ -21,6 +21,12 @@ pub fn Arc.part(self, offset: Int, count: PointCount) -> Arc {
   Arc { first: @index(offset), count, ring: @ring }
 }
 
+// Whether its indexes are the same on an axis that has `size` points. An axis may have gained
+// points at its end since the arc was made, which moves nothing unless the arc crosses the seam.
+pub fn Arc.fits(self, size: Int) -> Bool {
+  @ring == size or (@ring < size and @first + @count <= @ring)
+}
+
 // How far round the ring an index is from the arc's start.
 fn Arc.offset_of(self, index: Int) -> Int {
   require 0 <= index < @ring
@@ -70,7 +76,7 @@ pub spec fn Window.has(self, index: Int) -> Bool {
 
 // Returns the index of a kept point that an arc has too, if there is one.
 pub fn Window.point_in(self, other: Arc) -> Int? {
-  require other.ring == @arc.ring
+  require other.fits(@arc.ring)
   claim if result is some(index) { @has(index) and other.has(index) }
   claim if result is none {
     every index in 0..@arc.ring { not (@has(index) and other.has(index)) }
@@ -111,7 +117,7 @@ pub data Span { position: Int, offset: Int, count: PointCount }
 // Returns the points that a file shares with a window, in the file's order. Two arcs of a ring may
 // meet at both ends, so there can be two spans. With a stride, each point is a span of its own.
 pub fn Extent.spans_in(self, window: Window) -> List<Span> {
-  require window.arc.ring == @arc.ring
+  require @arc.fits(window.arc.ring)
   claim @are_spans(window, result)
 
   unthinned = @spans_along(window.arc)
@@ -135,7 +141,7 @@ spec fn Extent.are_spans(self, window: Window, spans: [Span]) -> Bool {
 }
 
 fn Extent.spans_along(self, arc: Arc) -> List<Span> {
-  require arc.ring == @arc.ring
+  require @arc.fits(arc.ring)
   claim @are_spans(arc.whole(), result)
 
   // Counted from the arc's start, the extent begins at `start`, and at `start - ring` too.
@@ -150,7 +156,7 @@ fn Extent.spans_along(self, arc: Arc) -> List<Span> {
 
 // Returns the points that a window keeps, of a span along its whole arc.
 fn Extent.kept_of(self, span: Span, window: Window) -> List<Span> {
-  proved require window.arc.ring == @arc.ring
+  proved require @arc.fits(window.arc.ring)
   proved require every i in 0..span.count { @pairs_up(window.arc.whole(), span, i) }
   claim every kept in result {
     kept.count == 1

@@ -5,6 +5,18 @@ fn all_arcs() -> List<Arc> {
   List.filled_by(ring * ring, i => Arc { first: i / ring, count: 1 + i % ring, ring })
 }
 
+// Every arc that doesn't cross the seam, of the ring as it was when it had fewer points.
+fn older_arcs() -> List<Arc> {
+  var found = List<Arc>()
+  for size in 1..ring {
+    for arc in all_arcs().filter(arc => arc.first + arc.count <= size) {
+      found.push(Arc { ..arc, ring: size })
+    }
+  }
+
+  found
+}
+
 fn indexes(window: Window) -> List<Int> { List.filled_by(window.count, i => window.index(i)) }
 
 test "a window keeps an arc's first point and every Nth after it, and so does each part of it" {
@@ -28,7 +40,7 @@ test "a window keeps an arc's first point and every Nth after it, and so does ea
 test "a file shares just the kept points with a window, in the order that it stores them" {
   (stride, is_reversed) = (each(1, 2, 3, 6, 7, 1_000_000), each(false, true))
   for window in all_arcs().map(arc => arc.thinned(stride)) {
-    for arc in all_arcs() {
+    for arc in all_arcs() + older_arcs() {
       extent = Extent { arc, is_reversed }
       var expected = List<(Int, Int)>()
       for position in 0..arc.count {

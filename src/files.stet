@@ -34,7 +34,7 @@ fn describe(
   database.write(request, caller, (state, tx) => {
     layout = place(state.grid(dataset), array)
     if state.files.get((dataset, file)) is some(described) {
-      if described.layout == layout { return http.empty(204) }
+      if described.layout.is_like(layout) { return http.empty(204) }
       fail error.conflict("that file has another description", code: "file_differs")
     }
 

@@ -12,7 +12,8 @@ pub type Order = List<Axis>
 // A file as the staff describe it. Its coordinates are in the order that it stores them.
 pub data Array { cell: Cell, order: Order, axes: PerAxis<List<Coordinate>> }
 
-// Only `place` makes one, so a file that has a Layout has been checked against a grid.
+// Only `place` makes one, so a file that has a Layout has been checked against a grid. Its rings
+// are the sizes that the grid's axes had then, and the grid may have more times by now.
 pub type Layout {
   pub readonly cell: Cell,
   pub readonly order: Order,
@@ -122,8 +123,17 @@ fn renumber(axis: Axis, points: Points, coordinate: Coordinate) -> Int {
 pub fn Layout.is_shaped_for(self, grid: Grid) -> Bool {
   @cell == grid.cell and Axis.all.all(axis => {
     arc = @extents.along(axis).arc
-    arc.ring == grid.axes.along(axis).size
+    size = grid.axes.along(axis).size
+    (arc.ring == size or (axis == :time and arc.ring < size))
       and (axis == :longitude or arc.first + arc.count <= arc.ring)
+  })
+}
+
+// Whether it stores the same points in the same way, however many times the grid had for each.
+pub fn Layout.is_like(self, other: Layout) -> Bool {
+  @cell == other.cell and @order == other.order and Axis.all.all(axis => {
+    (a, b) = (@extents.along(axis), other.extents.along(axis))
+    a.arc.first == b.arc.first and a.arc.count == b.arc.count and a.is_reversed == b.is_reversed
   })
 }
 
@@ -141,7 +151,7 @@ pub fn Layout.box(self) -> PerAxis<Window> {
   per_axis(axis => @extents.along(axis).arc.whole())
 }
 
-// Whether the file has any cell in a box of the same grid.
+// Whether the file has any cell in a box of its grid, which may have gained times since.
 pub fn Layout.meets(self, box: PerAxis<Window>) -> Bool {
   claim result == share_a_cell(@box(), box)
 

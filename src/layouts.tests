@@ -73,3 +73,40 @@ test "files meet only if they share a cell" {
   expect not across_seam.meets(place(globe(), array([30], [-90, 0])).box())
   expect not across_seam.meets(place(globe(), array([-30], [90, 180])).box())
 }
+
+fn globe_at(times: Points) -> Grid { Grid { cell, axes: PerAxis { ..globe().axes, time: times } } }
+
+fn array_at(times: [Coordinate]) -> Array {
+  spot = array([0], [0])
+  Array { ..spot, axes: PerAxis { ..spot.axes, time: times } }
+}
+
+test "a file still fits, and meets the same files, once its grid has more times" {
+  (short, long) = (globe_at([0, 1]), globe_at([0, 1, 2]))
+  early = place(short, array_at([1, 0]))
+  expect early.is_shaped_for(long) and not place(long, array_at([2])).is_shaped_for(short)
+  expect early.meets(place(long, array_at([1, 2])).box())
+  expect not early.meets(place(long, array_at([2])).box())
+
+  deeper = Grid { cell, axes: PerAxis { ..short.axes, depth: [0, 1] } }
+  expect not early.is_shaped_for(deeper)
+}
+
+test "two descriptions are alike only if they're the same, whenever each was placed" {
+  both = array_at([0, 1])
+  arrays = [
+    both,
+    array_at([1, 0]),
+    array_at([0]),
+    array_at([1]),
+    array([30], [0]),
+    array([0], [90]),
+    Array { ..both, order: [:depth, :time, :latitude, :longitude] },
+  ]
+
+  for a in arrays {
+    for b in arrays {
+      expect place(globe_at([0, 1]), a).is_like(place(globe_at([0, 1, 2]), b)) == (a == b)
+    }
+  }
+}
