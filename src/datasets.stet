@@ -37,6 +37,7 @@ fn remove(caller: Staff<Text>, request: Request, dataset: Name) -> Response {
     }
 
     state.datasets.remove(dataset)
+    state.declared_times.remove(dataset)
     http.empty(204)
   })
 }

@@ -1,5 +1,5 @@
 // A grid is the set of points that a dataset may have cells for, and what such a cell looks like.
-import ./axes { Coordinate, PerAxis, full_turn }
+import ./axes { Axis, Coordinate, PerAxis, full_turn }
 
 pub const max_points = 1_000_000
 pub const max_grid_bytes = 1 << 56
@@ -23,6 +23,30 @@ fn is_rising(points: [Coordinate]) -> Bool {
 
 pub data Grid { cell: Cell, axes: PerAxis<Points> }
   where is_under_a_turn(axes.longitude) and is_addressable(cell, axes)
+
+// Whether it's the `earlier` grid with one or more times added after the last.
+pub fn Grid.lengthens(self, earlier: Grid) -> Bool {
+  claim result == (@axes.time.size > earlier.axes.time.size and @keeps_points_of(earlier))
+
+  count = earlier.axes.time.size
+  @cell == earlier.cell
+    and @axes.depth == earlier.axes.depth
+    and @axes.latitude == earlier.axes.latitude
+    and @axes.longitude == earlier.axes.longitude
+    and @axes.time.size > count
+    and @axes.time[..count] == earlier.axes.time
+}
+
+// It has the same cell, and each of the `earlier` grid's points at the same index. Any other point
+// is a time that's later than all of that grid's.
+pub spec fn Grid.keeps_points_of(self, earlier: Grid) -> Bool {
+  @cell == earlier.cell and every axis: Axis {
+    (was, now) = (earlier.axes.along(axis), @axes.along(axis))
+    was.size <= now.size and every i in 0..now.size {
+      if i < was.size { now[i] == was[i] } else { axis == :time and now[i] > was[was.size - 1] }
+    }
+  }
+}
 
 // If this holds, no two longitudes are the same meridian.
 pub fn is_under_a_turn(longitudes: Points) -> Bool {

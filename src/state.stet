@@ -2,7 +2,7 @@
 import error
 import server/saved_state { Tx }
 import server/store
-import ./grids { Grid }
+import ./grids { Grid, PointCount }
 import ./layouts { Layout }
 
 const name_characters =
@@ -25,6 +25,8 @@ pub type Loose = arriving | dropped
 pub type State {
   // A grid may take megabytes, so requests share it.
   pub datasets: store.Table<Text, Frozen<Grid>> = store.Table(),
+  // For each dataset that has gained times, how many it was declared with. Links depend on this.
+  pub declared_times: store.Table<Text, PointCount> = store.Table(),
   // By dataset and name. Each slice walks its dataset's rows, which Frozen keeps unpacked.
   pub files: store.Table<(Text, Text), Frozen<File>> = store.Table(),
   pub last_version: Int = 0,
@@ -42,6 +44,25 @@ pub fn State.grid(self, dataset: Str) -> Frozen<Grid> {
 
 pub fn State.file(self, dataset: Str, name: Str) -> Frozen<File> {
   @files.get((dataset, name)) else fail error.not_found("there's no such file")
+}
+
+// Gives a dataset a longer grid, and returns the number of new times.
+pub fn State.add_times(edit self, dataset: Str, longer: Frozen<Grid>) -> Int {
+  claim succeeds == ((old @datasets).row(dataset) is some(grid) and longer.lengthens(grid))
+  claim if fails { identical(self, old self) }
+  claim if succeeds { @datasets.row(dataset) == longer }
+  claim @datasets.differs_only_at(old @datasets, dataset)
+  claim identical(@files, old @files) and identical(@loose, old @loose)
+
+  grid = @grid(dataset)
+  if not longer.lengthens(grid) {
+    fail error.conflict("that dataset has another grid", code: "grid_differs")
+  }
+
+  count = grid.axes.time.size
+  if not @declared_times.has(dataset) { @declared_times.insert(dataset, count) }
+  @datasets.put(dataset, longer)
+  longer.axes.time.size - count
 }
 
 // Whether a file other than `name` has any of a layout's cells.
@@ -90,11 +111,27 @@ pub proof fn new_state_is_valid() { claim State {}.is_valid() }
 pub State is saved_state.Stored {
   fn rules(before: State, after: State, edit tx: Tx) {
     // A new table won't compile until it's listed here.
-    State { datasets, files, last_version, loose } = after
+    State { datasets, declared_times, files, last_version, loose } = after
 
-    is_fixed = datasets.all_changes(before.datasets, (_, was, now) => was is none or now is none)
-    kept_is_fixed = tx.keeps_rule("a dataset's grid never changes", is_fixed)
-    proved require kept_is_fixed
+    only_grows = datasets.all_changes(before.datasets, (_, was, now) => {
+      if was is some(earlier) and now is some(grid) { grid.lengthens(earlier) } else { true }
+    })
+
+    kept_only_grows = tx.keeps_rule("a dataset's grid only gains later times", only_grows)
+    proved require kept_only_grows
+
+    // This is what keeps later times out of an older link.
+    is_recorded = datasets.all_changes(before.datasets, (name, was, now) => {
+      declared_times.has(name) == (was is not none and now is not none)
+    })
+      and declared_times.all_changes(before.declared_times, (name, was, now) => {
+        count = now else return not datasets.has(name)
+        was is none and before.datasets.get(name)?.axes.time.size == count
+      })
+
+    kept_is_recorded =
+      tx.keeps_rule("a lengthened dataset keeps the count that it was declared with", is_recorded)
+    proved require kept_is_recorded
 
     no_strays = datasets.all_changes(before.datasets, (name, _, now) => {
       now is not none or files.count_under(name) == 0
