@@ -21,11 +21,12 @@ pub fn Arc.part(self, offset: Int, count: PointCount) -> Arc {
   Arc { first: @index(offset), count, ring: @ring }
 }
 
+// The index after its last, which is more than `ring` if it crosses the seam.
+pub fn Arc.end(self) -> Int { @first + @count }
+
 // Whether its indexes are the same on an axis that has `size` points. An axis may have gained
 // points at its end since the arc was made, which moves nothing unless the arc crosses the seam.
-pub fn Arc.fits(self, size: Int) -> Bool {
-  @ring == size or (@ring < size and @first + @count <= @ring)
-}
+pub fn Arc.fits(self, size: Int) -> Bool { @ring == size or (@ring < size and @end() <= @ring) }
 
 // How far round the ring an index is from the arc's start.
 fn Arc.offset_of(self, index: Int) -> Int {

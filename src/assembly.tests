@@ -62,10 +62,22 @@ fn any_world(edit rng: Rng) -> World {
   cell = Cell { format: "any", fill: any_bytes(edit rng, 1 + rng.below(4)) }
   var world = empty_world(points, cell)
   for number in 0..rng.below(10) {
+    if rng.below(8) == 0 { world.add_any_times(edit rng) }
     world.add_any_file(edit rng, "file{number}", u64(rng.below(1 << 32)))
   }
 
   world
+}
+
+// The model's cells are kept by their coordinates, so it has nothing to do but list the new times.
+fn World.add_any_times(edit self, edit rng: Rng) {
+  count = 1 + rng.below(2)
+  for _ in 0..count {
+    @points[0].push(@points[0][@points[0].size - 1] + 1 + rng.below(5))
+  }
+
+  grid = Grid { cell: @cell, axes: per_axis(axis => in_units(@points, axis)) }
+  expect @state.add_times("sea", Frozen.of(grid)) == count
 }
 
 // Some neighboring points, in either direction. Longitudes may cross the seam and be renumbered.
@@ -131,9 +143,9 @@ fn any_value(edit rng: Rng, points: [Int], axis: Int) -> (Text?, List<Int>) {
   (if axis == 0 { "~{Moment.from_ms(millis)}" } else { "~{F64(millis) / 1000.0}" }, [point])
 }
 
-// Returns a slice, and the coordinates that it should have along each axis. One that's sampled has
-// strides, and may have nearest points.
-fn World.any_slice(self, edit rng: Rng, is_sampled: Bool) -> (Slice, List<List<Int>>) {
+// Returns a query, and the coordinates that its slice should have along each axis. One that's
+// sampled has strides, and may have nearest points.
+fn World.any_query(self, edit rng: Rng, is_sampled: Bool) -> (Query, List<List<Int>>) {
   ranges = List.filled_by(4, axis => if is_sampled and rng.below(6) == 0 {
     any_value(edit rng, @points[axis], axis)
   } else {
@@ -152,6 +164,11 @@ fn World.any_slice(self, edit rng: Rng, is_sampled: Bool) -> (Slice, List<List<I
   }
 
   kept = List.filled_by(4, axis => ranges[axis].1.chunks(strides[axis]).map(chunk => chunk[0]))
+  (query, kept)
+}
+
+fn World.any_slice(self, edit rng: Rng, is_sampled: Bool) -> (Slice, List<List<Int>>) {
+  (query, kept) = @any_query(edit rng, is_sampled)
   (slices.latest(@state, "sea", query), kept)
 }
 
@@ -210,6 +227,32 @@ test "a slice has the stored bytes or the fill for each of its coordinates" (see
     expect world.download(slice, 0, slice.size(), any_tuning(edit rng)).0 == whole
     (first, end) = any_byte_range(edit rng, whole.size)
     expect world.download(slice, first, end, any_tuning(edit rng)).0 == whole[first..end]
+  }
+}
+
+data Link { query: Query, id: Text, values: List<List<Int>>, bytes: List<u8> }
+
+test "a link keeps its points and bytes as times and files are added" (seed: u64) {
+  var rng = random.new(seed), links = List<Link>()
+  var world = any_world(edit rng)
+  for round in 0..3 {
+    for is_sampled in [false, true] {
+      (query, values) = world.any_query(edit rng, is_sampled)
+      slice = slices.latest(world.state, "sea", query)
+      bytes = places(values, slice.order).flat_map(place => world.bytes_at(place))
+      links.push(Link { query, id: slice.id(), values, bytes })
+    }
+
+    world.add_any_times(edit rng)
+    world.add_any_file(edit rng, "later{round}", u64(round))
+    for link in links {
+      slice = slices.pinned(world.state, "sea", link.query, link.id)
+      for axis in Axis.all {
+        expect slice.coordinates(axis) == in_units(link.values, axis)
+      }
+
+      expect world.download(slice, 0, slice.size(), Tuning {}).0 == link.bytes
+    }
   }
 }
 

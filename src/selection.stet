@@ -15,6 +15,14 @@ pub fn whole_axis(points: Points) -> Range {
   Range { from: points[0], to: points[points.size - 1] }
 }
 
+// The same choice of times, as if the axis ended at its point `last`.
+pub fn Choice.up_to(self, last: Coordinate) -> Choice {
+  match self {
+    :within(range) => :within(Range { ..range, to: min(range.to, last) })
+    :near(value) => :near(min(value, last))
+  }
+}
+
 pub fn select(grid: Grid, choices: PerAxis<Choice>) -> PerAxis<Arc> {
   claim if succeeds {
     every axis: Axis {

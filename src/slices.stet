@@ -26,6 +26,7 @@ pub type Slice {
   pub readonly box: PerAxis<Window>,
   pub readonly order: Order,
   pub readonly sources: List<Source>,
+  has_added_times: Bool,  // whether it reaches past the times that its dataset was declared with
 } where every source in sources { source.file.layout.is_shaped_for(grid) }
   claim every axis: Axis {
     selection.is_selected(axis, @grid, @choices.along(axis), @box.along(axis).arc)
@@ -34,11 +35,11 @@ pub type Slice {
 pub fn latest(state: State, dataset: Str, query: Query) -> Slice {
   claim if succeeds and state.is_valid() { has_sources(state, dataset, result, Int.max_value()) }
 
-  as_of(state, dataset, query, state.last_version)
+  as_of(state, dataset, query, state.last_version, none)
 }
 
-// Returns the slice that had this id. Later uploads are left out of it, so its cells are the same
-// as they were. If one of its files has been replaced or removed, it can't be made again.
+// Returns the slice that had this id. Later uploads and times are left out of it, so its cells are
+// the same as they were. If one of its files has been replaced or removed, it can't be made again.
 pub fn pinned(state: State, dataset: Str, query: Query, id: Str) -> Slice {
   claim if succeeds { result.id() == id }
   claim if succeeds {
@@ -46,7 +47,8 @@ pub fn pinned(state: State, dataset: Str, query: Query, id: Str) -> Slice {
   }
 
   version = id.cut('-').0.to_int() else fail error.not_found("there's no such slice")
-  slice = as_of(state, dataset, query, version)
+  time_count = id.split('-').get(2)?.to_int() else state.declared_times.get(dataset)
+  slice = as_of(state, dataset, query, version, time_count)
   if slice.id() != id {
     fail error.new(410, "the slice's files have changed, so ask for it again", code: "slice_gone")
   }
@@ -54,7 +56,9 @@ pub fn pinned(state: State, dataset: Str, query: Query, id: Str) -> Slice {
   slice
 }
 
-fn as_of(state: State, dataset: Str, query: Query, version: Int) -> Slice {
+// Works out a slice from the uploads up to `version`, and from the first `time_count` times, or
+// all.
+fn as_of(state: State, dataset: Str, query: Query, version: Int, time_count: Int?) -> Slice {
   claim if succeeds { state.datasets.row(dataset) == result.grid }
   claim if succeeds { has_sources(state, dataset, result, version) }
   claim if succeeds {
@@ -62,7 +66,11 @@ fn as_of(state: State, dataset: Str, query: Query, version: Int) -> Slice {
   }
 
   grid = state.grid(dataset)
-  choices = query.choices(grid)
+  var choices = query.choices(grid)
+  if time_count is some(count) and 1 <= count < grid.axes.time.size {
+    choices.time = choices.time.up_to(grid.axes.time[count - 1])
+  }
+
   order = query.storage_order()
   strides = query.strides()
   selected = selection.select(grid, choices) catch e {
@@ -91,7 +99,8 @@ fn as_of(state: State, dataset: Str, query: Query, version: Int) -> Slice {
     }
   }
 
-  Slice { grid, choices, box, order, sources }
+  has_added_times = state.declared_times.get(dataset) is some(count) and box.time.arc.end() > count
+  Slice { grid, choices, box, order, sources, has_added_times }
 }
 
 // Its sources are just the dataset's files that had been uploaded by then, and have cells in it.
@@ -149,7 +158,8 @@ pub fn Slice.coordinates(self, axis: Axis) -> List<Coordinate> {
   selection.coordinates(axis, @grid.axes.along(axis), @choices.along(axis), @box.along(axis))
 }
 
-// The version of its newest file, and a hash of all that its bytes and their meaning depend on.
+// The version of its newest file, and a hash of all that its bytes and their meaning depend on. If
+// it has added times, the id also says where they end, since the axis may grow again.
 pub fn Slice.id(self) -> Text {
   var hash = sha256.Sha256.new()
   hash.add(json.encode((@grid.cell.format, @grid.cell.fill, @sources.size)))
@@ -171,5 +181,6 @@ pub fn Slice.id(self) -> Text {
   }
 
   version = @sources.map(source => source.content().version).max() else 0
-  "{version}-{codec.hex(hash.digest()[..16])}"
+  id = "{version}-{codec.hex(hash.digest()[..16])}"
+  if @has_added_times { "{id}-{@box.time.arc.end()}" } else { id }
 }
