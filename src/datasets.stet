@@ -16,12 +16,14 @@ pub fn add_routes(edit router: http.Router<Text>) {
   router.read("GET /datasets/:dataset", show)
 }
 
+data AddedJson is Json { added: Int }
+
 fn declare(caller: Staff<Text>, request: Request, dataset: Name, given: GridJson) -> Response {
   grid = request.compute(() => Frozen.of(given.to_grid()))
   database.write(request, caller, (state, _) => {
     if state.datasets.get(dataset) is some(declared) {
       if declared == grid { return http.empty(204) }
-      fail error.conflict("that dataset has another grid", code: "grid_differs")
+      return http.json_of(200, AddedJson { added: state.add_times(dataset, grid) })
     }
 
     state.datasets.insert(dataset, grid)

@@ -1,28 +1,10 @@
 // Asks the server for slices of README.md's example, with queries that are right and wrong.
 import server/scenarios { Reply, anonymous, kill, start }
-import ./scenes { Sketch, is_refused }
+import ./scenes { Sketch, is_refused, with_example }
 
 with scenarios
 
-fn with_example(scene: fn()) {
-  scenes.with_server(() => {
-    year = `{"start":"2026-01-01T12:00:00Z","step":86400,"count":365}`
-    expect scenes.declare(Sketch { time: year }).status() == 201
-    store_january("01", "a0a1a2a3b0b1b2b3")
-    scene()
-  })
-}
-
-fn store_january(day: Str, bytes: Str) {
-  _ = scenes.add_file("jan-{day}", Sketch {
-    time: `{"values":["2026-01-` + day + `T12:00:00Z"]}`,
-    depth: `{"values":[0.5]}`,
-    latitude: `{"values":[30,0]}`,
-    longitude: `{"start":0,"step":90,"count":4}`,
-  })
-
-  expect scenes.put_bytes("jan-{day}", bytes).status() == 200
-}
+fn store_january(day: Str, bytes: Str) { scenes.store_day("jan-{day}", "2026-01-{day}", bytes) }
 
 fn ask(query: Str) -> Reply { anonymous().get("/datasets/sea/slice?{query}") }
 

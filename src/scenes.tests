@@ -50,6 +50,35 @@ pub fn with_sea(scene: fn()) {
   })
 }
 
+// Runs a scene in which "sea" is as README.md's example first declares it, with its file jan-01.
+pub fn with_example(scene: fn()) {
+  with_server(() => {
+    expect declare(daily(365)).status() == 201
+    store_day("jan-01", "2026-01-01", "a0a1a2a3b0b1b2b3")
+    scene()
+  })
+}
+
+// The example's grid, with that many days.
+pub fn daily(count: Int) -> Sketch {
+  Sketch { time: `{"start":"2026-01-01T12:00:00Z","step":86400,"count":` + "{count}" + "}" }
+}
+
+// A file that's like the example's jan-01, but for any date.
+pub fn one_day(date: Str) -> Sketch {
+  Sketch {
+    time: `{"values":["` + date + `T12:00:00Z"]}`,
+    depth: `{"values":[0.5]}`,
+    latitude: `{"values":[30,0]}`,
+    longitude: `{"start":0,"step":90,"count":4}`,
+  }
+}
+
+pub fn store_day(name: Str, date: Str, bytes: Str) {
+  expect add_file(name, one_day(date)).status() == 201
+  expect put_bytes(name, bytes).status() == 200
+}
+
 pub fn add_file(name: Str, sketch: Sketch) -> Reply {
   staff().put("/datasets/sea/files/{name}", sketch.array())
 }

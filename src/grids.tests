@@ -1,0 +1,123 @@
+// Adds times to README.md's example, through the server.
+import json
+import server/scenarios { Reply, anonymous, power_loss, start }
+import ./scenes { Sketch, add_file, daily, declare, is_refused, one_day, staff, with_example }
+
+with scenarios
+
+fn ask(query: Str) -> Reply { anonymous().get("/datasets/sea/slice?{query}") }
+
+fn bytes_of(slice: Reply) -> Text { anonymous().get(slice.text_at("url")).body }
+
+fn time_count() -> Int {
+  anonymous().get("/datasets/sea").int_at("axes.time.values.size")
+}
+
+fn has_added(reply: Reply, count: Int) -> Bool {
+  reply.status() == 200 and reply.body == json.object().put("added", count).finish()
+}
+
+fn add_second_year() {
+  expect has_added(declare(daily(730)), 365)
+  scenes.store_day("new-year", "2027-01-01", "c0c1c2c3d0d1d2d3")
+}
+
+const mooring = "longitude=0&latitude=30&depth=0.5"
+
+test "a file after the last time fits once staff have added its time" {
+  with_example(() => {
+    expect is_refused(add_file("new-year", one_day("2027-01-01")), 409, "incompatible_grid")
+    expect has_added(declare(daily(730)), 365)
+    expect declare(daily(730)).status() == 204
+    listed = anonymous().get("/datasets/sea").json_at("axes.time")
+    expect listed.starts_with(`{"values":`) and declare(Sketch { time: listed }).status() == 204
+    expect add_file("new-year", one_day("2027-01-01")).status() == 201
+  })
+}
+
+test "a slice reaches the added times, which have the fill until a file holds them" {
+  with_example(() => {
+    add_second_year()
+    slice = ask("longitude=80..-100&depth=0..1&time=2027-01-01")
+    expect slice.json_at("files") == `["new-year"]` and bytes_of(slice) == "....d1d2c1c2"
+    expect bytes_of(ask("{mooring}&time=2026-12-31..2027-01-02")) == "..c0.."
+  })
+}
+
+test "added times survive a power failure, and a slice joins old files to new ones" {
+  with_example(() => {
+    add_second_year()
+    power_loss()
+    start([])
+    expect time_count() == 730
+    expect anonymous().get("/datasets/sea").text_at("axes.time.values.729")
+      == "2027-12-31T12:00:00Z"
+    expect ask("").json_at("shape") == "[730,3,3,4]"
+
+    yearly = ask("{mooring}&stride=time:365")
+    expect yearly.json_at("files") == `["jan-01","new-year"]` and bytes_of(yearly) == "a0c0"
+    expect ask("time=~2027-01-01").json_at("axes.time.values") == `["2027-01-01T12:00:00Z"]`
+    expect is_refused(ask("time=~2028-01-01"), 422, "empty_slice")
+  })
+}
+
+test "a file from before the times were added keeps its description and its cells" {
+  with_example(() => {
+    shown = anonymous().get("/datasets/sea/files/jan-01").body
+    add_second_year()
+    expect anonymous().get("/datasets/sea/files/jan-01").body == shown
+    expect add_file("jan-01", one_day("2026-01-01")).status() == 204
+    expect is_refused(add_file("jan-01", one_day("2027-01-02")), 409, "file_differs")
+    expect is_refused(add_file("copy", one_day("2026-01-01")), 409, "overlap")
+
+    expect scenes.put_bytes("jan-01", "A0A1A2A3B0B1B2B3").status() == 200
+    expect bytes_of(ask("{mooring}&stride=time:365")) == "A0c0"
+  })
+}
+
+test "any other grid is refused, and changes nothing" {
+  others = [
+    daily(365),
+    Sketch { time: `{"start":"2025-12-31T12:00:00Z","step":86400,"count":800}` },
+    Sketch { time: `{"start":"2026-01-01T12:00:00Z","step":43200,"count":2000}` },
+    Sketch { time: `{"start":"2028-01-01T12:00:00Z","step":86400,"count":800}` },
+    Sketch { ..daily(731), depth: `{"values":[0.5,10,200,500]}` },
+    Sketch { ..daily(731), latitude: `{"values":[-30,0,31]}` },
+    Sketch { ..daily(731), longitude: `{"start":0,"step":90,"count":4}` },
+    Sketch { ..daily(731), cell: `{"size":2,"format":"letters","fill":"0000"}` },
+  ]
+
+  with_example(() => {
+    add_second_year()
+    shown = anonymous().get("/datasets/sea").body
+    for sketch in others { expect is_refused(declare(sketch), 409, "grid_differs") }
+    expect declare(daily(1_000_001)).status() == 400
+    expect anonymous().put("/datasets/sea", daily(731).grid()).status() == 401
+    expect time_count() == 730 and anonymous().get("/datasets/sea").body == shown
+  })
+}
+
+fn on_days(days: [Str]) -> Sketch {
+  Sketch { time: json.object().put("values", days.map(day => "2026-{day}T00:00:00Z")).finish() }
+}
+
+test "added times may have any spacing and order, but none may come between two others" {
+  monthly = "/datasets/monthly"
+  with_example(() => {
+    expect staff().put(monthly, on_days(["01-16", "02-15"]).grid()).status() == 201
+    expect has_added(staff().put(monthly, on_days(["03-16", "01-16", "02-15"]).grid()), 1)
+    between = on_days(["03-16", "01-16", "02-15", "02-01", "04-16"])
+    expect is_refused(staff().put(monthly, between.grid()), 409, "grid_differs")
+
+    file = Sketch {
+      ..on_days(["03-16", "02-15"]),
+      depth: `{"values":[0.5]}`,
+      latitude: `{"values":[0]}`,
+      longitude: `{"values":[0]}`,
+    }
+
+    expect staff().put("{monthly}/files/late", file.array()).status() == 201
+    expect staff().call_with_bytes("PUT", "{monthly}/files/late/data", "m3m2").status() == 200
+    expect bytes_of(anonymous().get("{monthly}/slice?longitude=0&latitude=0&depth=0.5")) == "..m2m3"
+  })
+}
