@@ -21,12 +21,11 @@ pub fn Arc.part(self, offset: Int, count: PointCount) -> Arc {
   Arc { first: @index(offset), count, ring: @ring }
 }
 
-// The index after its last, which is more than `ring` if it crosses the seam.
-pub fn Arc.end(self) -> Int { @first + @count }
-
 // Whether its indexes are the same on an axis that has `size` points. An axis may have gained
 // points at its end since the arc was made, which moves nothing unless the arc crosses the seam.
-pub fn Arc.fits(self, size: Int) -> Bool { @ring == size or (@ring < size and @end() <= @ring) }
+pub fn Arc.fits(self, size: Int) -> Bool {
+  @ring == size or (@ring < size and @first + @count <= @ring)
+}
 
 // How far round the ring an index is from the arc's start.
 fn Arc.offset_of(self, index: Int) -> Int {
@@ -64,6 +63,9 @@ pub fn Window.index(self, offset: Int) -> Int {
   proof index_splits(offset, 0, @stride)
   @arc.index(offset * @stride)
 }
+
+// The index after its last kept point.
+pub fn Window.end(self) -> Int { @index(@count - 1) + 1 }
 
 pub fn Window.part(self, offset: Int, count: PointCount) -> Window {
   require 0 <= offset and offset + count <= @count

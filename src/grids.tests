@@ -1,5 +1,6 @@
 // Adds times to README.md's example, through the server.
 import json
+import tasks
 import server/scenarios { Reply, anonymous, power_loss, start }
 import ./scenes { Sketch, add_file, daily, declare, is_refused, one_day, staff, with_example }
 
@@ -119,5 +120,104 @@ test "added times may have any spacing and order, but none may come between two 
     expect staff().put("{monthly}/files/late", file.array()).status() == 201
     expect staff().call_with_bytes("PUT", "{monthly}/files/late/data", "m3m2").status() == 200
     expect bytes_of(anonymous().get("{monthly}/slice?longitude=0&latitude=0&depth=0.5")) == "..m2m3"
+  })
+}
+
+test "times can't be added past the limit on a grid's bytes" {
+  wide = `{"start":0,"step":0.001,"count":65536}`
+  vast = Sketch { depth: wide, latitude: wide, longitude: wide }
+  scenes.with_server(() => {
+    expect declare(Sketch { ..vast, time: daily(127).time }).status() == 201
+    expect has_added(declare(Sketch { ..vast, time: daily(128).time }), 1)
+    expect is_refused(declare(Sketch { ..vast, time: daily(129).time }), 400, "invalid")
+    expect time_count() == 128
+  })
+}
+
+// An earlier build gave these out, before times could be added. Each query now means another slice.
+test "a link from an earlier build keeps its bytes when times are added" {
+  rest = "depth=0.5&latitude=30&longitude=0&order=time,depth,latitude,longitude"
+  links = [
+    ("1-32e08be2917cbe256c1cdb05fb226cbe?{rest}", "a0" + "..".repeat(364)),
+    ("1-834d109e7aa42fd07a5997f4ee5e6d49?{rest}&stride=time:365", "a0"),
+    ("0-02821bec642c685276eb85c0c1f7abc4?time=2026-12-31..2027-01-02&{rest}", ".."),
+    ("0-02821bec642c685276eb85c0c1f7abc4?time=~2026-12-31T23%3A00%3A00Z&{rest}", ".."),
+  ]
+
+  with_example(() => {
+    expect has_added(declare(on_example_and("2026-12-31T22:00:00Z")), 1)
+    for (link, bytes) in links {
+      expect anonymous().get("/datasets/sea/slice/{link}").body == bytes
+    }
+  })
+}
+
+fn on_example_and(time: Str) -> Sketch {
+  listed = anonymous().get("/datasets/sea").json_at("axes.time.values")
+  times = json.decode<List<Text>>(listed) + [copy time]
+  Sketch { time: json.object().put("values", times).finish() }
+}
+
+test "a link to added times keeps its bytes when more are added" {
+  with_example(() => {
+    add_second_year()
+    slice = ask("{mooring}&stride=time:365")
+    unchanged = ["time=2026-01-01", "time=2027-01-01", "time=~2026-06-01", "stride=time:400"]
+    links = unchanged.map(query => ask(query).text_at("url"))
+
+    expect has_added(declare(daily(731)), 1)
+    scenes.store_day("third", "2028-01-01", "e0e1e2e3f0f1f2f3")
+    power_loss()
+    start([])
+    expect bytes_of(slice) == "a0c0" and bytes_of(ask("{mooring}&stride=time:365")) == "a0c0e0"
+    expect unchanged.map(query => ask(query).text_at("url")) == links
+
+    for end in ["", "-", "-0", "-1", "-365", "-729", "-731", "-0366", "-99999999999", "-x"] {
+      altered = slice.text_at("url").replace("-366?", "{end}?")
+      expect is_refused(anonymous().get(altered), 410, "slice_gone")
+    }
+  })
+}
+
+test "a dataset that's declared again starts afresh" {
+  scenes.with_sea(() => {
+    expect has_added(declare(daily(5)), 2)
+    expect staff().delete("/datasets/sea").status() == 204
+    expect declare(daily(4)).status() == 201
+    slice = ask(mooring)
+    expect has_added(declare(daily(6)), 2)
+    expect bytes_of(slice) == "..".repeat(4)
+  })
+}
+
+test "when times and files are added at once, each time is added once and each cell has one file" {
+  with_example(() => {
+    slice = ask("{mooring}&stride=time:365")
+    replies = simulate(only: [], () => {
+      tasks.map_index(6, i => match i {
+        0 | 1 => declare(daily(400))
+        2 => declare(daily(500))
+        3 => add_file("one", one_day("2026-01-02"))
+        4 => add_file("two", one_day("2026-01-02"))
+        else => anonymous().get(slice.text_at("url"))
+      })
+    })
+
+    added = replies[..3].filter(reply => reply.status() == 200).map(reply => reply.int_at("added"))
+    expect added == [35, 100] or added == [135]
+    expect replies[..2].all(reply => reply.status() is 200 | 204 | 409) and time_count() == 500
+    expect replies[3..5].map(reply => reply.status()).sorted() == [201, 409]
+    expect replies[5].body == "a0"
+  })
+}
+
+test "whatever fails, all of the times are added or none, and no cell or link is lost" {
+  with_example(() => {
+    slice = ask("{mooring}&stride=time:365")
+    reply = simulate(() => declare(daily(730)))
+    power_loss()
+    start([])
+    expect time_count() == 730 or (time_count() == 365 and reply.end is not :status(200))
+    expect bytes_of(slice) == "a0"
   })
 }

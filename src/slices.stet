@@ -99,7 +99,7 @@ fn as_of(state: State, dataset: Str, query: Query, version: Int, time_count: Int
     }
   }
 
-  has_added_times = state.declared_times.get(dataset) is some(count) and box.time.arc.end() > count
+  has_added_times = state.declared_times.get(dataset) is some(count) and box.time.end() > count
   Slice { grid, choices, box, order, sources, has_added_times }
 }
 
@@ -182,5 +182,5 @@ pub fn Slice.id(self) -> Text {
 
   version = @sources.map(source => source.content().version).max() else 0
   id = "{version}-{codec.hex(hash.digest()[..16])}"
-  if @has_added_times { "{id}-{@box.time.arc.end()}" } else { id }
+  if @has_added_times { "{id}-{@box.time.end()}" } else { id }
 }

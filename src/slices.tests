@@ -24,6 +24,7 @@ type Step =
   | upload(FileName, Letter)
   | remove(FileName)
   | replace(FileName, Shape, Letter)
+  | add_day
   | restart(Stop)
 
 type Steps = List<Step> where it.size <= 8
@@ -50,6 +51,7 @@ type Model {
   files: Map<FileName, ModelFile> = Map(),
   links: Map<Text, Link> = Map(),
   upload_count: Int = 0,
+  days: Int = 3,
 }
 
 fn Model.describe(edit self, name: FileName, shape: Shape) {
@@ -100,6 +102,10 @@ fn Model.take_step(edit self, step: Step) {
       @describe(name, shape)
       @upload(name, letter)
     }
+    :add_day => {
+      @days += 1
+      expect scenes.declare(scenes.daily(@days)).body == `{"added":1}`
+    }
     :restart(stop) => {
       match stop {
         :killed => kill()
@@ -124,14 +130,16 @@ fn Model.cell_at(self, place: Place) -> (Text, Upload?) {
 }
 
 // Asks for a slice, and works out its bytes from the order and axes that its description gives.
+// Only the first day has files.
 fn Model.ask(edit self, query: Str) {
-  slice = anonymous().get("/datasets/sea/slice?time=2026-01-01&depth=0.5&{query}")
+  slice = anonymous().get("/datasets/sea/slice?depth=0.5&{query}")
   latitudes = json.decode<List<Int>>(slice.json_at("axes.latitude.values"))
   longitudes = json.decode<List<Int>>(slice.json_at("axes.longitude.values"))
   cells = places(latitudes, longitudes, slice.text_at("order.3") == "latitude")
     .map(place => @cell_at(place))
+  later_days = if query.contains("time=") { 0 } else { @days - 1 }
   link = Link {
-    body: cells.map(cell => cell.0).join(""),
+    body: cells.map(cell => cell.0).join("") + "..".repeat(later_days * cells.size),
     uploads: cells.filter_map(cell => cell.1),
   }
 
@@ -157,9 +165,10 @@ test "a link has the same bytes until one of its own uploads is gone" (steps: St
     var model = Model {}
     for step in [Step.replace(:a, :west, :x), Step.replace(:b, :east, :y)] + steps {
       model.take_step(step)
-      model.ask("longitude=90..450")
-      model.ask("longitude=180..-90&order=time,depth,longitude,latitude")
-      model.ask("longitude=0..359&stride=longitude:3,latitude:2")
+      model.ask("time=2026-01-01&longitude=90..450")
+      model.ask("time=2026-01-01&longitude=180..-90&order=time,depth,longitude,latitude")
+      model.ask("time=2026-01-01&longitude=0..359&stride=longitude:3,latitude:2")
+      model.ask("longitude=180&latitude=30")
       model.check_links()
     }
   })
