@@ -39,8 +39,8 @@ def call(method, path, status, body=None, headers={}):
     return reply
 
 
-def put_json(path, value):
-    call("PUT", path, 201, json.dumps(value), {"content-type": "application/json"})
+def put_json(path, value, status=201):
+    return call("PUT", path, status, json.dumps(value), {"content-type": "application/json"})
 
 
 def describe(query, dataset="sea"):
@@ -221,6 +221,32 @@ def check_longest_axes():
     assert thin["axes"]["time"]["values"] == axes["time"]["values"][::2]
 
 
+def check_longest_lengthening():
+    """The grid reaches a million times, beside a million depths, in two steps."""
+    path = "/datasets/growing"
+    hours = [time.strftime("%Y-%m-%dT%H:%M:%SZ", time.gmtime(i * 3600)) for i in range(1_000_001)]
+    spot = {axis: {"values": [0]} for axis in AXES}
+    others = {**spot, "depth": {"values": [i / 10 for i in range(1_000_000)]}}
+    grid = lambda count: {"cell": CELL, "axes": {**others, "time": {"values": hours[:count]}}}
+
+    def store(name, first, end):
+        axes = {**spot, "time": {"values": hours[first:end]}}
+        put_json(f"{path}/files/{name}", {"cell": CELL, "order": list(axes), "axes": axes})
+        call("PUT", f"{path}/files/{name}/data", 200, array("I", range(first, end)).tobytes())
+
+    put_json(path, grid(1))
+    store("first", 0, 1)
+    links = {1: describe("depth=0", "growing")["url"]}
+    for was, count in [(1, 999_999), (999_999, 1_000_000)]:
+        assert json.load(put_json(path, grid(count), 200)) == {"added": count - was}
+        store(f"up-to-{count}", was, count)
+        links[count] = describe("depth=0", "growing")["url"]
+
+    put_json(path, grid(1_000_001), 400)
+    for count, url in links.items():
+        assert call("GET", url, 200).read() == array("I", range(count)).tobytes()
+
+
 if __name__ == "__main__":
     server = start()
     try:
@@ -236,6 +262,7 @@ if __name__ == "__main__":
         check_whole_grid(server)
         check_removal_during_download()
         check_longest_axes()
+        check_longest_lengthening()
         server.terminate()
         assert server.wait(30) == 0
     finally:
