@@ -129,6 +129,19 @@ pub fn Layout.is_shaped_for(self, grid: Grid) -> Bool {
   })
 }
 
+// Adding times leaves each of a file's cells in the grid, at the coordinates that it had.
+pub proof fn cells_stay_put(layout: Layout, earlier: Grid, grid: Grid) {
+  require layout.is_shaped_for(earlier), grid.lengthens(earlier)
+  claim layout.is_shaped_for(grid)
+  claim every axis: Axis {
+    extent = layout.extents.along(axis)
+    every position in 0..extent.arc.count {
+      index = extent.index(position)
+      grid.axes.along(axis)[index] == earlier.axes.along(axis)[index]
+    }
+  }
+}
+
 // Whether it stores the same points in the same way, however many times the grid had for each.
 pub fn Layout.is_like(self, other: Layout) -> Bool {
   @cell == other.cell and @order == other.order and Axis.all.all(axis => {

@@ -34,6 +34,7 @@ pub type Slice {
 
 pub fn latest(state: State, dataset: Str, query: Query) -> Slice {
   claim if succeeds and state.is_valid() { has_sources(state, dataset, result, Int.max_value()) }
+  claim if succeeds { result.choices == query.choices(result.grid) }
 
   as_of(state, dataset, query, state.last_version, none)
 }
@@ -61,6 +62,7 @@ pub fn pinned(state: State, dataset: Str, query: Query, id: Str) -> Slice {
 fn as_of(state: State, dataset: Str, query: Query, version: Int, time_count: Int?) -> Slice {
   claim if succeeds { state.datasets.row(dataset) == result.grid }
   claim if succeeds { has_sources(state, dataset, result, version) }
+  claim if succeeds and time_count is none { result.choices == query.choices(result.grid) }
   claim if succeeds {
     every axis: Axis { result.box.along(axis).stride == query.strides().along(axis) }
   }

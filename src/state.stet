@@ -122,7 +122,7 @@ pub State is saved_state.Stored {
 
     // This is what keeps later times out of an older link.
     is_recorded = datasets.all_changes(before.datasets, (name, was, now) => {
-      declared_times.has(name) == (was is not none and now is not none)
+      was is none or declared_times.has(name) == (now is not none)
     })
       and declared_times.all_changes(before.declared_times, (name, was, now) => {
         count = now else return not datasets.has(name)
