@@ -76,6 +76,8 @@ proof fn narrowed_cell(
   spec corner = offsets.position_of(box, order, first)
   spec inner = offsets.position_of(block, order, cell)
   spec outer = offsets.added(corner, inner)
+
+  // A position in the block, moved by the block's corner, is the same grid point in the box.
   prove every axis: Axis {
     0 <= outer.along(axis) < box.along(axis).count
       and block.along(axis).index(inner.along(axis)) == box.along(axis).index(outer.along(axis))
