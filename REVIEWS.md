@@ -1,5 +1,61 @@
 # Reviews
 
+## 2027-01-08, at a038a8f
+One new bug was found. This review looked where the one below didn't. The code is the same, so that
+one's bug is still open too.
+
+### Bug: starting with a backup that was taken during an upload deletes that upload's array
+1. Declare a dataset with cells of 1 byte, 10,000 latitudes and 20,000 longitudes. Describe a file at
+   one time and depth, and upload its 200 MB.
+2. While the upload runs, copy DATA/state.* to a new folder every 20 ms, as backups of the store.
+3. The upload gets 200 and its `sha256`, and its slices download. Stop the server, and set the current
+   DATA/state.* aside.
+4. Put one of the last backups in their place, and start the server.
+
+**The right answer:** the array stays. README.md says that starting with an older store "leaves the
+newer arrays in place". NOTES.md says that an array is deleted only when its file is removed or uploaded
+again, or its upload fails, and none of those happened.
+
+**What the program did:** it deleted the array as it started, and logged nothing about that. With the
+current store put back, the file is still listed with its `sha256`, but its slice's link gets 500. The
+bytes are lost unless there's a copy of DATA/arrays from after the upload.
+
+The backup has to fall near the end of an upload, as 1 of 11 did in one run, and 2 of 14 in another.
+That's not rare while an archive is being loaded. During 60 uploads of 35 MB in a row, 72 backups were
+taken at random moments, with the server paused for each so that the copy was consistent. Starting with
+11 of them deleted an acknowledged array. All were plain copies of the files, since the store's own
+backup tool wasn't available to try.
+
+### For the owner to decide
+The first two follow from NOTES.md's rules on rounding, and are worth settling along with the bug below.
+- **Should a global grid ever refuse a `~` longitude?** On 1/112 degree by centers (`start`
+  -179.99553571428572, `step` 0.008928571428571428, `count` 40320), `longitude=~180` and `~-180` get 422,
+  though `~179.9999` and `~-179.9999` work. So a mooring on the date line is refused. Numbered from 0,
+  the grid refuses `~0`, and its latitudes refuse `~90`. Centers of 0.1 degree that are listed as float32
+  `values` refuse `~180` too.
+- **A step of 9 or 10 places may be changed without warning.** With latitudes from -10 by 0.008983153,
+  about 1 km, point 500 is -5.5084235. That latitude gets 422, a file that starts there gets 409, and
+  `latitude=-5.5084235..-5.490457194` gets 200 with 2 of its 3 rows. A step of 0.0089831528 does the
+  same, but 0.00898315284 works.
+- **Three dots give another range.** `depth=0...5` gets 200 with the depths from 0 to 0.5, and not to 5.
+- **Writes ignore their conditions.** An upload with `If-None-Match: *` replaced a file's bytes, and an
+  upload or a `DELETE` with an `If-Match` that matches nothing was done too.
+- **Small tiles are 30 times slower, even in their own order.** A map of 622 MB took 16 s as 21,600
+  tiles of one degree, and 0.6 s as one file. A region of 20 by 5 degrees took 0.03 s.
+
+### What else was tried, on the built server
+- 100,000 files, which took 9 minutes to load on a disk in memory. The next got 409. A restart, paging,
+  a time series across all of them, 200 callers at once, and adding times during 12 downloads all worked.
+- A grid of nearly 2^56 bytes with two axes of a million points: its description sent back, `HEAD`, and
+  its last bytes.
+- Data and links from the build at 3803899, before and after times were added. That build then refused
+  the data, as README.md says, and did it no harm.
+- Resuming with `curl -C -` after `kill -9` and SIGTERM, a second server on the same folder, and an
+  upload past the system's limit on a file's size.
+- Chunked uploads of the wrong size, 300 clients that hang up after their last byte, and a dataset that's
+  removed and declared again during an upload. None left a stray array.
+- Odd JSON, names that begin with one another, leap seconds, and nanoseconds before 1970.
+
 ## 2027-01-08, at 33a0eff
 One bug was found.
 
