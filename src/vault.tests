@@ -1,4 +1,7 @@
-import server/scenarios { count_files_containing, send_sigterm, start }
+import tasks
+import server/scenarios {
+  anonymous, count_files_containing, send_sigterm, set_disk_fault, start, wait,
+}
 import ./scenes { Sketch }
 
 with scenarios
@@ -24,11 +27,14 @@ type Steps = List<Step> where it.size <= 8
 type Model {
   held: Map<Meridian, Text> = Map(),
   held_at_backup: Map<Meridian, Text> = Map(),
-  backup: List<(Text, List<u8>)> = [],
+  backup: Backup = [],
   is_kept: Map<Text, Bool> = Map(),  // by the bytes of each upload so far
 }
 
-fn store_files() -> List<(Text, List<u8>)> {
+// Each of the store's files, by its path.
+type Backup = List<(Text, List<u8>)>
+
+fn store_files() -> Backup {
   scenarios.main_host().edit_disk(disk => {
     disk.files.filter_map((path, bytes) => if path.contains("data/state.") {
       (path, bytes)
@@ -57,11 +63,10 @@ fn Model.take_step(edit self, step: Step) {
       @backup = store_files()
       @held_at_backup = @held
     })
-    :restore => while_stopped(() => {
-      for (path, _) in store_files() { scenarios.remove_file(path) }
-      for (path, bytes) in @backup { scenarios.write_file(path, bytes) }
+    :restore => {
+      start_with(@backup)
       @held = @held_at_backup
-    })
+    }
     :restart => while_stopped(() => {})
   }
 }
@@ -70,6 +75,48 @@ fn while_stopped(work: fn()) {
   send_sigterm()
   work()
   start([])
+}
+
+fn start_with(backup: Backup) {
+  while_stopped(() => {
+    for (path, _) in store_files() { scenarios.remove_file(path) }
+    for (path, bytes) in backup { scenarios.write_file(path, bytes) }
+  })
+}
+
+// Does some work on a slow disk, and returns a copy of the store from each moment that it changed.
+fn backups_during(work: concurrent fn()) -> List<Backup> {
+  set_disk_fault(:slow(100ms))
+  (_, backups) = tasks.all(work, () => {
+    var found: List<Backup> = [store_files()]
+    for _ in 0..60 {
+      wait(50ms)
+      found.push_unique(store_files())
+    }
+
+    found
+  })
+
+  set_disk_fault(:ok)
+  backups
+}
+
+test "an upload outlasts a start with any backup that was taken during it" {
+  bytes = "upload".repeat(36)
+  scenes.with_sea(() => {
+    expect scenes.add_file("all", Sketch {}).status() == 201
+    backups = backups_during(() => { expect scenes.put_bytes("all", bytes).status() == 200 })
+    current = store_files()
+    expect backups.size > 1 and backups.last() == current
+    for backup in backups {
+      start_with(backup)
+      while_stopped(() => {})
+    }
+
+    start_with(current)
+    url = anonymous().get("/datasets/sea/slice").text_at("url")
+    expect anonymous().get(url).body == bytes
+  })
 }
 
 test "an array is on the disk until staff replace or remove it, whatever becomes of the store" (
