@@ -71,6 +71,12 @@ fn Model.take_step(edit self, step: Step) {
   }
 }
 
+fn Model.check_arrays(self) {
+  for bytes, is_kept in @is_kept {
+    expect count_files_containing(bytes) == if is_kept { 1 } else { 0 }
+  }
+}
+
 fn while_stopped(work: fn()) {
   send_sigterm()
   work()
@@ -84,10 +90,11 @@ fn start_with(backup: Backup) {
   })
 }
 
-// Does some work on a slow disk, and returns a copy of the store from each moment that it changed.
-fn backups_during(work: concurrent fn()) -> List<Backup> {
+// Does some work on a slow disk, and also returns a copy of the store for each time that it
+// changed.
+fn backups_during<T: Owned>(work: concurrent fn() -> T) -> (T, List<Backup>) {
   set_disk_fault(:slow(100ms))
-  (_, backups) = tasks.all(work, () => {
+  (done, backups) = tasks.all(work, () => {
     var found: List<Backup> = [store_files()]
     for _ in 0..60 {
       wait(50ms)
@@ -98,16 +105,17 @@ fn backups_during(work: concurrent fn()) -> List<Backup> {
   })
 
   set_disk_fault(:ok)
-  backups
+  expect backups.last() == store_files()
+  (done, backups)
 }
 
 test "an upload outlasts a start with any backup that was taken during it" {
   bytes = "upload".repeat(36)
   scenes.with_sea(() => {
     expect scenes.add_file("all", Sketch {}).status() == 201
-    backups = backups_during(() => { expect scenes.put_bytes("all", bytes).status() == 200 })
+    (reply, backups) = backups_during(() => scenes.put_bytes("all", bytes))
     current = store_files()
-    expect backups.size > 1 and backups.last() == current
+    expect reply.status() == 200 and backups.size > 1
     for backup in backups {
       start_with(backup)
       while_stopped(() => {})
@@ -127,9 +135,35 @@ test "an array is on the disk until staff replace or remove it, whatever becomes
     var model = Model {}
     for step in [Step.upload(:west)] + steps {
       model.take_step(step)
-      for bytes, is_kept in model.is_kept {
-        expect count_files_containing(bytes) == if is_kept { 1 } else { 0 }
-      }
+      model.check_arrays()
+    }
+  })
+}
+
+type Change = Step where it is :upload(_) | :remove(_)
+type Changes = List<Change> where it.size <= 3
+
+test "no start deletes an array that staff have kept, whenever its backup was taken" (
+  changes: Changes,
+) {
+  set_time_limit(120s)
+  scenes.with_server(() => {
+    var model = Model {}, backups: List<Backup> = [[]]
+    for change in [Step.upload(:west)] + changes {
+      (next, taken) = backups_during(() => {
+        var changed = copy model
+        changed.take_step(change)
+        changed
+      })
+
+      model = next
+      backups += taken
+    }
+
+    for backup in backups {
+      start_with(backup)
+      model.take_step(:restart)
+      model.check_arrays()
     }
   })
 }
