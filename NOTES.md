@@ -23,6 +23,8 @@ None.
 12. Skipped cells aren't read, except in a short gap between kept ones.
 13. Adding times never moves, changes or loses a cell that I've stored.
 14. A grid changes only by gaining times after its last, and a request that's refused changes nothing.
+15. Starting the server, with any backup or none, never deletes the bytes of an upload that was
+    acknowledged and that staff haven't replaced or removed.
 
 ## Other rules
 - A cell's `size` is the bytes in one cell. The spacing of the cells is part of each axis's description.
@@ -74,5 +76,5 @@ None.
   404.
 - A cell has up to 256 bytes, an axis a million points, a grid 2^56 bytes, and a dataset 100,000
   files.
-- An array is deleted only when its file is removed or uploaded again, or its upload fails. One that
-  the store doesn't know, as after a restore from an older backup, stays in DATA/arrays.
+- An array is deleted only when its file is removed or uploaded again, or its upload is refused or
+  breaks off before its last byte. A start finishes a removal or a replacement that its store records.

@@ -19,7 +19,9 @@ pub data Content { key: Text, sha256: Text, version: Int }
 // `id` tells a file from a later one with the same name. It has no content until it's uploaded.
 pub data File { id: Text, layout: Layout, content: Content? = none }
 
-// Why no file refers to an array: its upload is about to end, or its file has let go of it.
+// Why no file refers to an array: its file has let go of it, or its upload was about to end. Only
+// earlier builds wrote `arriving`, and in a backup it may be on an upload that was then
+// acknowledged.
 pub type Loose = arriving | dropped
 
 pub type State {
@@ -30,7 +32,7 @@ pub type State {
   // By dataset and name. Each slice walks its dataset's rows, which Frozen keeps unpacked.
   pub files: store.Table<(Text, Text), Frozen<File>> = store.Table(),
   pub last_version: Int = 0,
-  // By key. These are the only arrays that the vault deletes.
+  // By key. The dropped ones are the only whole arrays that a start deletes.
   pub loose: store.Table<Text, Loose> = store.Table(),
 }
 

@@ -21,11 +21,11 @@ fn upload(caller: Staff<Text>, edit out: http.Stream, request: Request, dataset:
     fail vault.wrong_size(size)
   }
 
-  saved = vault.save(caller, size, () => out.next_chunk(request))
+  saved = vault.save(size, () => out.next_chunk(request))
   stored = database.change(caller, (state, _) => {
     attach(edit state, dataset, file, described.id, saved)
   }) catch e {
-    // If the outcome is unknown, a row may refer to the bytes, so the next start has to decide.
+    // If the outcome is unknown, a row may refer to the bytes, so they stay.
     if e.had_no_effect() { vault.discard(saved.key) }
     fail e
   }
@@ -52,6 +52,6 @@ fn attach(edit state: State, dataset: Str, name: Str, id: Str, saved: vault.Save
   stored = File { ..file.value, content: Content { key: saved.key, sha256: saved.sha256, version } }
   state.files.put((dataset, name), Frozen.of(stored))
   if file.content is some(held) { state.loose.put(held.key, :dropped) }
-  state.loose.remove(saved.key)
+  state.loose.remove(saved.key)  // A new key isn't there, but this proves it.
   stored
 }

@@ -21,6 +21,19 @@ fn is_listed_with(bytes: Str) -> Bool {
   anonymous().get("/datasets/sea/files").contains(codec.hex(sha256.sha256(bytes)))
 }
 
+// The contents of each file in the arrays' folder, sorted.
+fn arrays() -> List<Text> {
+  scenarios.main_host().edit_disk(disk => {
+    disk.files
+      .filter_map((path, bytes) => if path.contains("data/arrays/") {
+        bytes.utf8_lossy()
+      } else {
+        none
+      })
+      .sorted()
+  })
+}
+
 test "an upload survives a power failure, and a second one takes its place" {
   with_described_file(() => {
     expect put_bytes("all", first).text_at("sha256") == codec.hex(sha256.sha256(first))
@@ -91,6 +104,16 @@ test "an upload that's cut short by a crash is forgotten" {
   })
 }
 
+test "an upload that breaks off before its last byte leaves nothing behind" {
+  with_described_file(() => {
+    _ = put_raw("content-length: {first.size}\r\n\r\n{first[1..]}")
+    expect arrays().size == 1
+    scenarios.close("uploader")
+    wait(1s)
+    expect arrays().is_empty()
+  })
+}
+
 test "of two uploads at once, one is kept whole" {
   bodies = [first, second]
   with_described_file(() => {
@@ -103,7 +126,7 @@ test "of two uploads at once, one is kept whole" {
   })
 }
 
-test "whatever fails, a file has its old bytes or its new ones, and the others are removed" {
+test "whatever fails, a file has its old bytes or its new ones, and no part of an upload stays" {
   with_described_file(() => {
     _ = put_bytes("all", first)
     reply = simulate(() => put_bytes("all", second))
@@ -111,9 +134,12 @@ test "whatever fails, a file has its old bytes or its new ones, and the others a
     start([])
     if reply.end is :status(200) { expect is_listed_with(second) }
 
-    (kept, gone) = if is_listed_with(second) { (second, first) } else { (first, second) }
-    expect is_listed_with(kept)
-    expect count_files_containing(kept) == 1 and count_files_containing(gone) == 0
+    if is_listed_with(second) {
+      expect arrays() == [second]
+    } else {
+      // The new bytes may stay if they all came, since a start can't tell that they got no 200.
+      expect is_listed_with(first) and (arrays() == [first] or arrays() == [first, second])
+    }
   })
 }
 

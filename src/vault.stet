@@ -7,7 +7,6 @@ import file_changes
 import io
 import logging
 import sha256
-import server/http { Staff }
 import server/rules
 import ./state { database }
 
@@ -18,18 +17,19 @@ fn folder() -> Path { "{database.upload_folder().path}/arrays" }
 fn path(key: Str) -> Path { "{folder()}/{key}" }
 
 // Makes the folder, and clears up after a crash. That ends any upload, so this has to run before
-// requests do. An array that the store doesn't know stays, since the store may have been lost, or
-// restored from an older backup.
+// requests do. A whole array stays unless staff have replaced or removed it. The store may have
+// been lost, or restored from an older backup, so it can't say that an upload was never
+// acknowledged.
 pub fn prepare() {
   io.make_folders(folder())
   _ = file_changes.remove_temps(folder())
   io.sync(folder())
-  for key in database.state().loose.all().keys() { discard(key) }
+  discard_dropped()
 }
 
-// Saves the chunks that `source` returns as a loose array. They're durable when this returns, and
+// Saves the chunks that `source` returns as a new array. They're durable when this returns, and
 // if they don't add up to `size` bytes, nothing is saved.
-pub fn save(by: Staff<Text>, size: Int, source: fn() -> List<u8>? fails error.Error) -> Saved {
+pub fn save(size: Int, source: fn() -> List<u8>? fails error.Error) -> Saved {
   key = codec.hex(Random.bytes(16))
   var hash = sha256.Sha256.new(), received = 0
   io.save_with(path(key), add => {
@@ -41,9 +41,6 @@ pub fn save(by: Staff<Text>, size: Int, source: fn() -> List<u8>? fails error.Er
     }
 
     if received != size { fail wrong_size(size) }
-
-    // The file is a temporary one until this returns, so a crash can't leave an unknown array.
-    database.change(by, (state, _) => state.loose.put(key, :arriving))
   }) catch io.Error(e) {
     discard(key)
     fail e
@@ -63,7 +60,7 @@ pub fn discard_dropped() {
   }
 }
 
-// Deletes a loose array. If that fails, the next start tries again.
+// Deletes an array that no file uses. If that fails for a dropped one, the next start tries again.
 pub fn discard(key: Str) {
   as_cleanup(() => {
     io.remove(path(key))

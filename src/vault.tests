@@ -1,4 +1,5 @@
 import tasks
+import server/saved_state
 import server/scenarios {
   anonymous, count_files_containing, send_sigterm, set_disk_fault, start, wait,
 }
@@ -13,6 +14,20 @@ test "a lost store's arrays, and files that aren't the server's, outlast a write
     send_sigterm()
     start([])
     expect scenes.declare(Sketch {}).status() == 204
+    expect count_files_containing("precious") == 1
+  })
+}
+
+test "an array that an earlier build's backup lists as arriving is kept" {
+  scenes.with_server_on([("data/arrays/0123", "precious")], () => {
+    while_stopped(() => scenarios.main_host().run_function(() => {
+      with saved_state.Store = database.open() {
+        database.change(rules.no_caller(), (state, _) => state.loose.put("0123", :arriving))
+      }
+    }))
+
+    expect scenarios.stored_rows("loose").size == 1
+    while_stopped(() => {})
     expect count_files_containing("precious") == 1
   })
 }
