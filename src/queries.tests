@@ -299,3 +299,11 @@ test "a thinned link depends only on the files that hold a kept cell" {
     expect is_refused(anonymous().get(url), 410, "slice_gone")
   })
 }
+
+test "a link from an earlier build keeps its bytes, even if it has three dots" {
+  link = "/datasets/sea/slice/1-8a81aed5fcec62cd36394317f286173c"
+    + "?time=2026-01-01&depth=0...5&longitude=90...180&order=time,depth,latitude,longitude"
+  with_example(() => {
+    expect anonymous().get(link).body == "........b1b2b3b0a1a2a3a0"
+  })
+}

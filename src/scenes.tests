@@ -1,5 +1,7 @@
 // Helpers for the tests that run the real server on a simulated network, disk and clock.
+import json
 import server/scenarios { Reply, TestClient, as_user }
+import ./axes { Axis, per_axis }
 import ./main
 
 pub const token = "a-token-for-these-tests"
@@ -39,6 +41,19 @@ pub fn Sketch.grid(self) -> Text {
 }
 
 pub fn Sketch.array(self) -> Text { `{"order":` + @order + "," + @grid()[1..] }
+
+// A sketch that has one point on each axis, but for the one that's given in JSON.
+pub fn along(axis: Axis, points: Str) -> Sketch {
+  or_zero = per_axis(other => if other == axis { "{points}" } else { `{"values":[0]}` })
+  Sketch {
+    time: `{"values":["2026-01-01T12:00:00Z"]}`,
+    depth: or_zero.depth,
+    latitude: or_zero.latitude,
+    longitude: or_zero.longitude,
+  }
+}
+
+pub fn listed(values: [F64]) -> Text { json.object().put("values", values).finish() }
 
 pub fn declare(sketch: Sketch) -> Reply { staff().put("/datasets/sea", sketch.grid()) }
 

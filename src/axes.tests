@@ -1,0 +1,57 @@
+// Writes the same coordinates in different ways, through the server.
+import server/scenarios { Reply, anonymous }
+import ./scenes { add_file, along, declare, listed, put_bytes, with_server }
+
+with scenarios
+
+// Runs a scene in which "sea" has the points that an earlier build stored for a description, and a
+// file of them all.
+fn with_earlier_points(axis: Axis, units: [Int], scene: fn()) {
+  sketch = along(axis, listed(units.map(point => F64(point) / 3.6e9)))
+  with_server(() => {
+    expect declare(sketch).status() == 201 and add_file("all", sketch).status() == 201
+    expect put_bytes("all", "a0a1a2a3a4a5"[..2 * units.size]).status() == 200
+    scene()
+  })
+}
+
+// From -0.10986328125 by 0.0439453125, by steps and then listed. Each fell halfway between two
+// units.
+const earlier_stepped = List.filled_by(6, i => -395_507_813 + i * 158_203_125)
+const earlier_listed = earlier_stepped.map(point => if point > 0 { point + 1 } else { point })
+
+fn follow(link: Str) -> Text {
+  anonymous().get("/datasets/sea/slice/1-{link}&order=time,depth,latitude,longitude").body
+}
+
+test "a link from an earlier build keeps its bytes, even if it missed a point" {
+  with_earlier_points(:latitude, earlier_stepped, () => {
+    expect follow("fa2b9eb88a80d2d7cc3aca5b871e2e74?latitude=0.02197265625..0.10986328125")
+      == "a4a5"
+    expect follow("0723a293b4053e39cbf8a9f515438b03?latitude=-0.10986328125..-0.02197265625")
+      == "a0a1a2"
+    expect follow("9c8650971e395f6a20aa406355f8bb68?latitude=-0.02197265625") == "a2"
+    expect follow("5447e13180cf6bd6e500808fb9d50256?latitude=~0") == "a3"
+  })
+}
+
+test "a link from an earlier build keeps its bytes, however it numbers its longitudes" {
+  with_earlier_points(:longitude, earlier_listed, () => {
+    expect follow("42bca3c6a5a70de41fec60b97119969f?longitude=-0.10986328125..-0.02197265625")
+      == "a0a1a2"
+    expect follow("6c4e237e37860e572debad45ea5a5c1c?longitude=359.89013671875..359.97802734375")
+      == "a1a2"
+  })
+}
+
+test "a link from an earlier build keeps its bytes, even if its tie went north" {
+  with_earlier_points(:latitude, List.filled_by(5, i => (i - 2) * 158_203_125), () => {
+    expect follow("e2822561ca43686778c50cf4da468f1f?latitude=~0.02197265625") == "a3"
+  })
+}
+
+test "a link from an earlier build keeps its bytes, even if its grid's step was changed" {
+  with_earlier_points(:latitude, List.filled_by(6, i => -10 * degree + i * 32_339_351), () => {
+    expect follow("191e1c373cf4605d3e1fadc6f86a7a10?latitude=-9.991016847..-9.973050541") == "a1a2"
+  })
+}
