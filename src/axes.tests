@@ -1,6 +1,6 @@
 // Writes the same coordinates in different ways, through the server.
 import server/scenarios { Reply, anonymous }
-import ./scenes { add_file, along, declare, listed, put_bytes, with_server }
+import ./scenes { add_file, along, declare, listed, put_bytes, staff, stepped, with_server }
 
 with scenarios
 
@@ -53,5 +53,38 @@ test "a link from an earlier build keeps its bytes, even if its tie went north" 
 test "a link from an earlier build keeps its bytes, even if its grid's step was changed" {
   with_earlier_points(:latitude, List.filled_by(6, i => -10 * degree + i * 32_339_351), () => {
     expect follow("191e1c373cf4605d3e1fadc6f86a7a10?latitude=-9.991016847..-9.973050541") == "a1a2"
+  })
+}
+
+fn ask(query: Str) -> Reply { anonymous().get("/datasets/sea/slice?{query}") }
+
+fn bytes_at(query: Str) -> Text { anonymous().get(ask(query).text_at("url")).body }
+
+// 360 degrees in 8,192 cells, whose centers are all halfway between two units.
+const cell = 0.0439453125
+
+test "a grid by centers has the same latitudes by steps, listed, asked for and run southward" {
+  with_server(() => {
+    expect declare(along(:latitude, stepped(-89.97802734375, cell, 4096))).status() == 201
+    centers = List.filled_by(4096, i => -89.97802734375 + F64(i) * cell)
+    expect declare(along(:latitude, listed(centers))).status() == 204
+
+    three = along(:latitude, listed([0.02197265625, 0.06591796875, 0.10986328125]))
+    expect add_file("three", three).status() == 201 and put_bytes("three", "a0a1a2").status() == 200
+    expect bytes_at("latitude=0.02197265625..0.10986328125") == "a0a1a2"
+    expect bytes_at("latitude=0.02197265625") == "a0"
+
+    expect staff().delete("/datasets/sea/files/three").status() == 204
+    expect add_file("all", along(:latitude, stepped(89.97802734375, -cell, 4096))).status() == 201
+  })
+}
+
+test "a grid by centers has the same longitudes when they're numbered from 0 to 360" {
+  with_server(() => {
+    centers = List.filled_by(8192, i => -179.97802734375 + F64(i) * cell)
+    expect declare(along(:longitude, listed(centers))).status() == 201
+    expect ask("longitude=-0.10986328125..-0.02197265625").int_at("shape.3") == 3
+    expect ask("longitude=359.89013671875..359.97802734375").int_at("shape.3") == 3
+    expect add_file("all", along(:longitude, stepped(0.02197265625, cell, 8192))).status() == 201
   })
 }

@@ -55,6 +55,10 @@ pub fn along(axis: Axis, points: Str) -> Sketch {
 
 pub fn listed(values: [F64]) -> Text { json.object().put("values", values).finish() }
 
+pub fn stepped(start: F64, step: F64, count: Int) -> Text {
+  json.object().put("start", start).put("step", step).put("count", count).finish()
+}
+
 pub fn declare(sketch: Sketch) -> Reply { staff().put("/datasets/sea", sketch.grid()) }
 
 // Runs a scene in which the dataset "sea" has the default grid, and no files.
