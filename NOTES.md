@@ -6,8 +6,9 @@ None.
 ## Rules that must always hold
 1. Every cell that I get has exactly the bytes that were stored for its coordinate, and a cell that
    no file holds has the declared fill value.
-2. I get every grid point inside the ranges that I asked for, but for those that my stride skips, and
-   no other, even across the seam, and the description says which is which.
+2. I get every grid point inside the ranges that I wrote, however I wrote the grid, but for those that
+   my stride skips, and no other, even across the seam, or I'm refused. The description says which is
+   which.
 3. Any range of a slice equals the same range of the full download, even if files have come or gone
    in between. If that can't be done, I'm refused.
 4. Files with incompatible grids are never combined, and no cell is held by two files.
@@ -25,12 +26,17 @@ None.
 14. A grid changes only by gaining times after its last, and a request that's refused changes nothing.
 15. Starting the server, with any backup or none, never deletes the bytes of an upload that was
     acknowledged and that staff haven't replaced or removed.
+16. A coordinate names the same point whether it's reached by steps, listed, asked for, or numbered a
+    turn away.
 
 ## Other rules
 - A cell's `size` is the bytes in one cell. The spacing of the cells is part of each axis's description.
 - Nothing is ever interpolated or converted to make a file fit its dataset's grid.
 - Degrees are rounded to the nearest microarcsecond, depths to the nearest micrometer and times down
-  to a microsecond, and then have to match exactly.
+  to a microsecond, and then have to match exactly. A number that's halfway between two units, give or
+  take a hundredth of one, names whichever of them is a point of the dataset. If neither is, a
+  description takes the nearer, or the higher in a tie, and a query takes the lower. A link may have
+  such a number as it was rounded.
 - A step that's a whole number of those units, as far as its digits go, is taken as that number, so
   write 1/12 with ten places or more. Any other is multiplied as it's written, so give 1/112 all of its
   digits. A step in time is rounded to a microsecond.

@@ -58,9 +58,26 @@ table Axis.scale(self) -> Int {
   :latitude or :longitude => degree
 }
 
-// Converts seconds, meters or degrees to the nearest whole unit.
+// Converts seconds, meters or degrees to the nearest whole unit. Links are read by this, so it can
+// never change.
 pub fn Axis.to_units(self, number: F64) -> Coordinate? {
   Coordinate.of(try (number * F64(@scale())).round().to_int())
+}
+
+// In units. It's several times what a float can be off by at 720 degrees.
+const float_error = 0.01
+
+// The units that a number may stand for: the nearest, or the higher in a tie, and then another.
+// They differ only if the number is halfway between them, as the centers of 8,192 cells round the
+// globe are. Its last digits then depend on how it was worked out, so a grid's points have to
+// decide.
+pub fn Axis.readings(self, number: F64) -> [Coordinate; 2]? {
+  scale = F64(@scale())
+  whole = (number * scale).floor()
+  below = try whole.to_int(-(1 << 60), (1 << 60) - 1)
+  past_halfway = number - (whole + 0.5) / scale
+  (nearest, next) = if past_halfway < 0.0 { (below, below + 1) } else { (below + 1, below) }
+  [nearest, if past_halfway.abs() * scale < float_error { next } else { nearest }]
 }
 
 pub fn Axis.to_number(self, coordinate: Coordinate) -> F64 { F64(coordinate) / F64(@scale()) }

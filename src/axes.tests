@@ -164,3 +164,47 @@ test "a coordinate names the same point by steps, listed, asked for, or a turn a
     )
   })
 }
+
+test "a dataset from an earlier build keeps its points, and its own numbers now find them all" {
+  units = each(earlier_stepped, earlier_listed)
+  with_earlier_points(:latitude, units, () => {
+    paths = ["/datasets/sea", "/datasets/sea/files/all"]
+    shown = paths.map(path => anonymous().get(path).body)
+    first_written = along(:latitude, stepped(-0.10986328125, cell, 6))
+    expect declare(first_written).status() == 204 and add_file("all", first_written).status() == 204
+    for i, path in paths { expect staff().put(path, shown[i]).status() == 204 }
+    expect bytes_at("latitude=-0.10986328125..-0.02197265625") == "a0a1a2"
+    expect bytes_at("latitude=0.02197265625..0.10986328125") == "a3a4a5"
+
+    longer = shown[0].replace(`00Z"`, `00Z","2026-01-02T12:00:00Z"`)
+    expect staff().put(paths[0], longer).body == `{"added":1}`
+    expect anonymous().get(paths[0]).body == longer
+  })
+}
+
+test "a tie goes south, whether the points or the value are halfway between two units" {
+  first = each(-2.0, -2.5) * cell
+  with_server(() => {
+    sketch = along(:latitude, stepped(first, cell, 6))
+    _ = declare(sketch)
+    _ = add_file("all", sketch)
+    _ = put_bytes("all", "a0a1a2a3a4a5")
+    for i in 0..5 {
+      expect bytes_at("latitude=~{first + (F64(i) + 0.5) * cell}") == "a{i}"
+    }
+  })
+}
+
+test "a meridian that's halfway between two units is still one meridian" {
+  (west, east) = each((-0.02197265625, 359.97802734375), (0.00000000125, 360.00000000125))
+  with_server(() => {
+    expect declare(along(:longitude, listed([west, east]))).status() == 400
+    expect declare(along(:longitude, listed([90.0]))).status() == 201
+    expect ask("longitude={west}..{east}").status() == 200
+    expect ask("longitude={east}..{west}").status() == 422
+
+    _ = staff().delete("/datasets/sea")
+    expect declare(along(:longitude, listed([west]))).status() == 201
+    expect ask("longitude=~{west}").status() == 200 and ask("longitude=~{east}").status() == 200
+  })
+}

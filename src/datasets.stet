@@ -19,7 +19,8 @@ pub fn add_routes(edit router: http.Router<Text>) {
 data AddedJson is Json { added: Int }
 
 fn declare(caller: Staff<Text>, request: Request, dataset: Name, given: GridJson) -> Response {
-  grid = request.compute(() => Frozen.of(given.to_grid()))
+  known = database.state().datasets.get(dataset)
+  grid = request.compute(() => Frozen.of(given.to_grid(known)))
   database.write(request, caller, (state, _) => {
     if state.datasets.get(dataset) is some(declared) {
       if declared == grid { return http.empty(204) }

@@ -48,24 +48,41 @@ pub fn CellJson.to_cell(self) -> Cell {
   Cell { format: @format, fill }
 }
 
-// Returns the coordinates along one axis, in the order that they were given.
-pub fn AxesJson.coordinates(self, axis: Axis) -> List<Coordinate> {
+// Returns the coordinates along one axis, in the order that they were given. A number that has two
+// readings is taken for the `known` grid's point.
+pub fn AxesJson.coordinates(self, axis: Axis, known: Frozen<Grid>? = none) -> List<Coordinate> {
   match axis {
     :time => expand(axis, @time, stamp => stamp.moment().micros())
-    :depth => expand_numbers(axis, @depth)
-    :latitude => expand_numbers(axis, @latitude)
-    :longitude => expand_numbers(axis, @longitude)
+    :depth => expand_numbers(axis, @depth, known)
+    :latitude => expand_numbers(axis, @latitude, known)
+    :longitude => expand_numbers(axis, @longitude, known)
   }
 }
 
-fn expand_numbers(axis: Axis, given: AxisJson<F64>) -> List<Coordinate> {
-  // If a step such as 1/112 of a degree were rounded, its error would grow with each point.
-  if given is AxisJson { values: none, start: some(start), step: some(step), count: some(count) }
-      and not axis.is_whole(step) {
-    return List.filled_by(count, i => checked(axis, axis.to_units(start + F64(i) * step)))
+fn expand_numbers(axis: Axis, given: AxisJson<F64>, known: Frozen<Grid>?) -> List<Coordinate> {
+  // Each point is rounded as it would be in a list. If a step such as 1/112 of a degree were
+  // rounded, its error would grow with each point.
+  if given
+      is AxisJson { values: none, start: some(start), step: some(written), count: some(count) } {
+    step = if axis.is_whole(written) and axis.to_units(written) is some(units) {
+      axis.to_number(units)
+    } else {
+      written
+    }
+
+    return List.filled_by(
+      count,
+      i => checked(axis, read_number(axis, start + F64(i) * step, known)),
+    )
   }
 
-  expand(axis, given, number => axis.to_units(number))
+  expand(axis, given, number => read_number(axis, number, known))
+}
+
+fn read_number(axis: Axis, number: F64, known: Frozen<Grid>?) -> Coordinate? {
+  [nearest, other] = try axis.readings(number)
+  if nearest == other { return nearest }
+  known?.first_point(axis, [nearest, other]) else nearest
 }
 
 fn expand<T>(axis: Axis, given: AxisJson<T>, to_units: fn(T) -> Int?) -> List<Coordinate> {
@@ -91,10 +108,11 @@ fn checked(axis: Axis, units: Int?) -> Coordinate {
   fail invalid_axis(axis, "has a value that's out of range")
 }
 
-pub fn GridJson.to_grid(self) -> Grid {
+pub fn GridJson.to_grid(self, known: Frozen<Grid>?) -> Grid {
   cell = @cell.to_cell()
   points = per_axis(axis => {
-    Points.of(@axes.coordinates(axis).sorted()) else fail invalid_axis(axis, "repeats a value")
+    Points.of(@axes.coordinates(axis, known).sorted())
+      else fail invalid_axis(axis, "repeats a value")
   })
 
   if not grids.is_under_a_turn(points.longitude) {
@@ -108,8 +126,12 @@ pub fn GridJson.to_grid(self) -> Grid {
   Grid { cell, axes: points }
 }
 
-pub fn ArrayJson.to_array(self) -> Array {
-  Array { cell: @cell.to_cell(), order: @order, axes: per_axis(axis => @axes.coordinates(axis)) }
+pub fn ArrayJson.to_array(self, known: Frozen<Grid>?) -> Array {
+  Array {
+    cell: @cell.to_cell(),
+    order: @order,
+    axes: per_axis(axis => @axes.coordinates(axis, known)),
+  }
 }
 
 pub fn of_cell(cell: Cell) -> CellJson {

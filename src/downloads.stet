@@ -44,8 +44,9 @@ data SliceJson is Json {
 
 fn describe(_: Anyone, request: Request, dataset: Name, asked: http.Later<Query>) -> Response {
   queries.check_fields(request)
-  query = asked.read()
+  written = asked.read()
   database.read(request, state => {
+    query = written.settled(state.grid(dataset))
     slice = slices.latest(state, dataset, query)
     http.json_of(200, SliceJson {
       url: "/datasets/{dataset}/slice/{slice.id()}?{query.encoded()}",

@@ -30,7 +30,8 @@ fn describe(
   file: Name,
   given: ArrayJson,
 ) -> Response {
-  array = request.compute(() => Frozen.of(given.to_array()))
+  known = database.state().datasets.get(dataset)
+  array = request.compute(() => Frozen.of(given.to_array(known)))
   database.write(request, caller, (state, tx) => {
     layout = place(state.grid(dataset), array)
     if state.files.get((dataset, file)) is some(described) {

@@ -48,6 +48,15 @@ pub spec fn Grid.keeps_points_of(self, earlier: Grid) -> Bool {
   }
 }
 
+// Returns the first of some coordinates that's at one of an axis's points, even a turn away.
+pub fn Grid.first_point(self, axis: Axis, coordinates: [Coordinate]) -> Coordinate? {
+  points = @axes.along(axis)
+  coordinates.first_where(coordinate => {
+    at = if axis == :longitude { axes.east_of(points[0], coordinate) } else { coordinate }
+    points.get(points.partition_point(point => point < at)) == at
+  })
+}
+
 // If this holds, no two longitudes are the same meridian.
 pub fn is_under_a_turn(longitudes: Points) -> Bool {
   longitudes[longitudes.size - 1] - longitudes[0] < full_turn

@@ -37,6 +37,30 @@ fn Query.along(self, axis: Axis) -> Text? {
   PerAxis { time: @time, depth: @depth, latitude: @latitude, longitude: @longitude }.along(axis)
 }
 
+// Returns the query for a new slice and its link. A number that has two readings is replaced, if it
+// would be rounded to the wrong one. So a link is always read in the same way, however old it is.
+pub fn Query.settled(self, grid: Grid) -> Query {
+  Query {
+    ..self,
+    depth: @depth.map(text => settle(:depth, grid, text)),
+    latitude: @latitude.map(text => settle(:latitude, grid, text)),
+    longitude: @longitude.map(text => settle(:longitude, grid, text)),
+  }
+}
+
+fn settle(axis: Axis, grid: Grid, text: Str) -> Text {
+  if text.strip_prefix("~") is some(value) { return "~{settle_number(axis, grid, value)}" }
+  text.split_text("..").map(end => settle_number(axis, grid, end)).join("..")
+}
+
+// If neither reading is a point, the lower one is taken, since that's where a tie goes for ~.
+fn settle_number(axis: Axis, grid: Grid, text: Str) -> Text {
+  number = text.to_float() else return text
+  readings = axis.readings(number) else return text
+  meant = grid.first_point(axis, readings) else min(readings[0], readings[1])
+  if axis.to_units(number) == meant { text } else { "{axis.to_number(meant)}" }
+}
+
 pub fn Query.encoded(self) -> Text {
   var pairs = Axis.all.filter_map(axis => "{axis.name}={(try @along(axis)).percent_encode()}")
   pairs.push("order={@storage_order().map(axis => axis.name).join(",")}")
