@@ -1,4 +1,5 @@
-import ./axes { degree }
+import random
+import ./axes { degree, meter }
 
 fn longitudes(given: AxisJson<F64>) -> List<Coordinate> {
   AxesJson {
@@ -37,5 +38,45 @@ test "a step that's cut to ten places or more, or has a float's noise, stands fo
   for (parts, step) in cases {
     found = longitudes(AxisJson { start: 0.0, step, count: 360 * parts })
     expect found == List.filled_by(360 * parts, i => i * degree / parts)
+  }
+}
+
+// What a step of `digits` / 10^`places` means by README.md, as a fraction of a meter or a degree.
+fn meaning(axis: Axis, digits: i128, places: Int) -> (i128, i128) {
+  if digits % 10 == 0 and places > 0 { return meaning(axis, digits / 10, places - 1) }
+  power = i128(10.pow(places))
+  thousandths = (digits * 3_600_000 + power / 2) / power
+  is_whole = (digits * 3_600_000 - thousandths * power).abs() < 3_600_000
+  if axis != :depth and places >= 10 and is_whole {
+    (thousandths, 3_600_000)
+  } else {
+    (digits, power)
+  }
+}
+
+test "an axis ends where its step's digits put it, unless they stand for thousandths of an arcsecond" (
+  seed: Int,
+) {
+  var rng = random.new(seed)
+  (axis, scale) =
+    [(Axis.depth, meter), (Axis.latitude, degree), (Axis.longitude, degree)][rng.below(3)]
+
+  // Steps that are close to a whole number of units, or of thousands, are the likeliest to be
+  // changed.
+  near = (1 + rng.below(scale / 100_000)) * [1, 1000][rng.below(2)]
+  for places in 0..=15 {
+    digits = i128(near) * 10.pow(places) / scale + rng.below(4)
+    (over, under) = meaning(axis, digits, places)
+    count = if over == 0 { 1 } else { Int(min(20_000, 1 + 80 * under / over)) }
+    step = "{digits}e-{places}".to_float() else panic("it's a number")
+    given = AxisJson { start: 0.0, step, count }
+    found = AxesJson {
+      time: AxisJson {},
+      depth: given,
+      latitude: given,
+      longitude: given,
+    }.coordinates(axis)
+
+    expect 100 * (under * found[count - 1] - over * (count - 1) * scale).abs() <= 51 * under
   }
 }
