@@ -1,7 +1,9 @@
 # Notes
 
 ## Open questions
-None.
+- Should a step with a float's noise be multiplied as it's written? `359.99 - 359.98` gives
+  0.009999999999990905, which isn't 0.01 as far as its digits go. Taken literally, it would put a global
+  grid's last points off their hundredths, so it's still taken for 0.01, as README.md says.
 
 ## Rules that must always hold
 1. Every cell that I get has exactly the bytes that were stored for its coordinate, and a cell that
@@ -37,9 +39,9 @@ None.
   take a hundredth of one, names whichever of them is a point of the dataset. If neither is, a
   description takes the nearer, or the higher in a tie, and a query takes the lower. A link may have
   such a number as it was rounded.
-- A step that's a whole number of those units, as far as its digits go, is taken as that number, so
-  write 1/12 with ten places or more. Any other is multiplied as it's written, so give 1/112 all of its
-  digits. A step in time is rounded to a microsecond.
+- A step in degrees is a whole number of thousandths of an arcsecond "as far as its digits go" if it's
+  off by less than one in its last place. A step in depth is always multiplied as it's written, and one
+  in time is rounded to a microsecond.
 - Latitudes are from -90 to 90, longitudes from -720 to 720, depths within 100 km of the surface, and
   times in the years 0 to 9999.
 - A grid's values may come in any order, and are sorted. None may repeat, so a grid or a file can't

@@ -82,14 +82,20 @@ pub fn Axis.readings(self, number: F64) -> [Coordinate; 2]? {
 
 pub fn Axis.to_number(self, coordinate: Coordinate) -> F64 { F64(coordinate) / F64(@scale()) }
 
-// Whether a number is a whole count of units, to as many decimal places as it's written with. So
-// 0.0833333333 degrees is. Past 13 places, the difference of two longitudes is only a float's
-// noise.
-pub fn Axis.is_whole(self, number: F64) -> Bool {
-  nearest = @to_number(@to_units(number) else return false)
+// A step in degrees stands for itself, unless it has ten places or more and, as far as its digits
+// go, is a whole number of thousandths of an arcsecond. So 0.0833333333 stands for 1/12.
+pub fn meant_degrees(step: F64) -> F64 {
   var places = 0
-  while places < 13 and number.to_fixed(places).to_float() != number { places += 1 }
-  (number - nearest).abs() < (0.1).powi(places)
+  while places <= 15 and step.to_fixed(places).to_float() != step { places += 1 }
+  if places < 10 { return step }
+
+  // A longer one was worked out in floats, as from two longitudes, and is noise past 13 places.
+  last_place = (0.1).powi(if places <= 15 { places } else { 13 })
+  whole = (step * 3_600_000.0).round() / 3_600_000.0
+
+  // Cutting such a number short changes it by at most 8/9 of its last place, and never by a whole
+  // one.
+  if (step - whole).abs() < 0.95 * last_place { whole } else { step }
 }
 
 expect Axis.longitude.to_units(0.08333333333333333) == degree / 12

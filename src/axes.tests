@@ -22,6 +22,9 @@ fn with_earlier_points(axis: Axis, units: [Int], scene: fn()) {
 const earlier_stepped = List.filled_by(6, i => -395_507_813 + i * 158_203_125)
 const earlier_listed = earlier_stepped.map(point => if point > 0 { point + 1 } else { point })
 
+// From -10 by 0.008983153, which was rounded to whole units.
+const earlier_kilometers = List.filled_by(6, i => -10 * degree + i * 32_339_351)
+
 fn follow(link: Str) -> Text {
   anonymous().get("/datasets/sea/slice/1-{link}&order=time,depth,latitude,longitude").body
 }
@@ -53,7 +56,7 @@ test "a link from an earlier build keeps its bytes, even if its tie went north" 
 }
 
 test "a link from an earlier build keeps its bytes, even if its grid's step was changed" {
-  with_earlier_points(:latitude, List.filled_by(6, i => -10 * degree + i * 32_339_351), () => {
+  with_earlier_points(:latitude, earlier_kilometers, () => {
     expect follow("191e1c373cf4605d3e1fadc6f86a7a10?latitude=-9.991016847..-9.973050541") == "a1a2"
   })
 }
@@ -231,5 +234,20 @@ test "a step of 0.0833333333 stands for 1/12 degree" {
     expect declare(along(:longitude, stepped(-180.0, 0.0833333333, 4320))).status() == 201
     values = json.decode<List<F64>>(ask("longitude=179..180").json_at("axes.longitude.values"))
     expect values.size == 13 and values[0] == 179.0 and values[12] == 180.0
+  })
+}
+
+test "a dataset whose step an earlier build changed is still described by what the server shows" {
+  with_earlier_points(:latitude, earlier_kilometers, () => {
+    (grid, file) =
+      (anonymous().get("/datasets/sea").body, anonymous().get("/datasets/sea/files/all").body)
+    first_written = along(:latitude, stepped(-10.0, 0.008983153, earlier_kilometers.size))
+    expect scenes.is_refused(declare(first_written), 409, "grid_differs")
+    expect staff().put("/datasets/sea", grid).status() == 204
+    expect staff().put("/datasets/sea/files/all", file).status() == 204
+
+    longer = grid.replace(`00Z"`, `00Z","2026-01-02T12:00:00Z"`)
+    expect staff().put("/datasets/sea", longer).body == `{"added":1}`
+    expect staff().put("/datasets/sea/files/next", file.replace("01-01", "01-02")).status() == 201
   })
 }

@@ -64,12 +64,7 @@ fn expand_numbers(axis: Axis, given: AxisJson<F64>, known: Frozen<Grid>?) -> Lis
   // rounded, its error would grow with each point.
   if given
       is AxisJson { values: none, start: some(start), step: some(written), count: some(count) } {
-    step = if axis.is_whole(written) and axis.to_units(written) is some(units) {
-      axis.to_number(units)
-    } else {
-      written
-    }
-
+    step = if axis == :depth { written } else { axes.meant_degrees(written) }
     return List.filled_by(
       count,
       i => checked(axis, read_number(axis, start + F64(i) * step, known)),
