@@ -307,3 +307,15 @@ test "a link from an earlier build keeps its bytes, even if it has three dots" {
     expect anonymous().get(link).body == "........b1b2b3b0a1a2a3a0"
   })
 }
+
+test "three dots in a row are refused, and a dot at either end of a range isn't" {
+  with_example(() => {
+    for query in ["latitude=-30...30", "longitude=90...180", "depth=0...5", "depth=0.%2E.5"] {
+      expect is_invalid(ask(query), query.cut('=').0)
+    }
+
+    expect is_invalid(ask("time=2026-01-01...2026-01-02"), "time")
+    expect values(ask("depth=0..0.5"), "depth") == "[0.5]"
+    expect values(ask("depth=.5..10."), "depth") == "[0.5,10]"
+  })
+}
