@@ -319,3 +319,36 @@ test "three dots in a row are refused, and a dot at either end of a range isn't"
     expect values(ask("depth=.5..10."), "depth") == "[0.5,10]"
   })
 }
+
+// Each way to read a text as one number, or as two with .. between them.
+fn ranges_in(text: Str) -> List<Text> {
+  var found = List<Text>()
+  if text.to_float() is some(only) { found.push("{only}..{only}") }
+  for at in 0..text.size {
+    if text[..at].to_float() is some(from)
+        and text[at..].strip_prefix("..")?.to_float() is some(to) {
+      found.push("{from}..{to}")
+    }
+  }
+
+  found
+}
+
+test "a text of digits and dots is obeyed only if it can be read in just one way" {
+  axis = each("depth", "latitude", "longitude")
+  with_example(() => {
+    for size in 1..=7 {
+      for bits in 0..1 << size {
+        text = bits.to_radix(2, size).replace("0", ".")
+        reply = ask("time=2026-01-01&{axis}={text}")
+        if ranges_in(text) is [range] and not text.contains("...") {
+          plain = ask("time=2026-01-01&{axis}={range}")
+          expect reply.status() == plain.status()
+          if reply.status() == 200 { expect values(reply, axis) == values(plain, axis) }
+        } else {
+          expect is_invalid(reply, axis)
+        }
+      }
+    }
+  })
+}
