@@ -20,7 +20,9 @@ pub data Query is http.Query {
   stride: Text? = none,
 }
 
-// Refuses the fields that reading a Query would drop: one that it doesn't have, or with no value.
+// Refuses the fields that reading a Query would drop or guess at: one that it doesn't have, or with
+// no value, or a range such as 0...5. This is only for new slices, since older links may have
+// those.
 pub fn check_fields(request: http.Request) {
   for field in url.parse_query(request.target().cut('?').1 else "") {
     if Axis.from_name(field.name) is none and field.name != "order" and field.name != "stride" {
@@ -29,6 +31,10 @@ pub fn check_fields(request: http.Request) {
 
     if field.value.is_empty() {
       fail invalid(field.name, "must have a value, or be left out")
+    }
+
+    if Axis.from_name(field.name) is not none and field.value.contains("...") {
+      fail invalid(field.name, "can't have three dots in a row")
     }
   }
 }
