@@ -352,3 +352,13 @@ test "a text of digits and dots is obeyed only if it can be read in just one way
     }
   })
 }
+
+test "~ reaches 0.0001 degree further on a latitude, but no further on a depth" {
+  with_example(() => {
+    expect values(ask("latitude=~45.0001"), "latitude") == "[30]"
+    expect values(ask("latitude=~-45.0001"), "latitude") == "[-30]"
+    for query in ["latitude=~45.00011", "latitude=~-45.00011", "depth=~295.00001"] {
+      expect is_empty(ask(query), query.cut('=').0)
+    }
+  })
+}
