@@ -86,6 +86,9 @@ fn choose(axis: Axis, points: Points, choice: Choice) -> Arc {
     away == 0 or any i in 1..points.size { 2 * away <= points[i] - points[i - 1] }
   }
 
+  // A global grid has a point for a mooring anywhere on earth.
+  claim if choice is :near(value) and axis.allows(value) and is_global(axis, points) { succeeds }
+
   match choice {
     :within(range) if axis == :longitude => eastward(points, range)
     :within(range) => between(axis, points, range)
@@ -94,6 +97,20 @@ fn choose(axis: Axis, points: Points, choice: Choice) -> Arc {
       if is_out_of_reach(axis, points, value, index) { fail NoPoints { axis } }
       Arc { first: index, count: 1, ring: points.size }
     }
+  }
+}
+
+// Its end cells reach the poles, or meet at the seam, give or take 0.0001 degree each for rounding.
+spec fn is_global(axis: Axis, points: [Coordinate]) -> Bool {
+  if points.size < 2 { return false }
+  (first, last) = (points[0], points[points.size - 1])
+  (first_gap, last_gap) = (points[1] - first, last - points[points.size - 2])
+  rounding = axes.degree / 10_000
+  match axis {
+    :time | :depth => false
+    :latitude => 2 * (first + 90 * axes.degree - rounding) <= first_gap
+      and 2 * (90 * axes.degree - last - rounding) <= last_gap
+    :longitude => first + full_turn - last - 2 * rounding <= min(first_gap, last_gap)
   }
 }
 
