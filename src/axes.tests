@@ -283,3 +283,10 @@ test "a global grid whose centers were kept as float32 has a point for the date 
     expect point_near("longitude", "180") == "179.949997"
   })
 }
+
+test "an axis of one point still takes only its own value" {
+  with_server(() => {
+    _ = declare(along(:depth, listed([0.0])))
+    for query in ["latitude=~0.00001", "longitude=~-0.00001"] { expect ask(query).status() == 422 }
+  })
+}

@@ -80,10 +80,11 @@ fn choose(axis: Axis, points: Points, choice: Choice) -> Arc {
   claim if succeeds { rises(axis, points, choice, result) }
   claim if fails { has_no_points(axis, points, choice) }
 
-  // A mooring is never given a point that's over half of the axis's widest gap away.
+  // A mooring is never given a point that's over half of the axis's widest gap away, but for
+  // rounding.
   claim if succeeds and choice is :near(value) {
     away = distance(axis, points[result.first], value)
-    away == 0 or any i in 1..points.size { 2 * away <= points[i] - points[i - 1] }
+    away == 0 or any i in 1..points.size { 2 * (away - margin(axis)) <= points[i] - points[i - 1] }
   }
 
   // A global grid has a point for a mooring anywhere on earth.
@@ -167,14 +168,21 @@ spec fn is_nearest(axis: Axis, points: [Coordinate], value: Coordinate, index: I
   }
 }
 
-// The point is an end, and the value is beyond it by over half of the gap to its neighbor.
+// 0.0001 degree of latitude or longitude, and nothing on the other axes.
+spec fn margin(axis: Axis) -> Int {
+  if axis is :latitude | :longitude { axes.degree / 10_000 } else { 0 }
+}
+
+// The point is an end, and the value is beyond it by over half of the gap to its neighbor, plus the
+// margin.
 spec fn is_past_an_end(axis: Axis, points: [Coordinate], value: Coordinate, index: Int) -> Bool {
   require 0 <= index < points.size
 
   point = label(axis, :near(value), points[index])
   if points.size == 1 { return value != point }
-  (index == 0 and 2 * (point - value) > points[1] - points[0])
-    or (index == points.size - 1 and 2 * (value - point) > points[index] - points[index - 1])
+  (index == 0 and 2 * (point - value - margin(axis)) > points[1] - points[0])
+    or (index == points.size - 1
+      and 2 * (value - point - margin(axis)) > points[index] - points[index - 1])
 }
 
 // What a description calls a point. A meridian has many numbers, and this is the first of them
@@ -276,8 +284,12 @@ fn is_out_of_reach(axis: Axis, points: Points, value: Coordinate, index: Int) ->
 
   away = displacement(axis, value, points[index])
   last = points.size - 1
-  if index == 0 and away > 0 { return 2 * away > points[min(1, last)] - points[0] }
-  index == last and -2 * away > points[last] - points[max(last - 1, 0)]
+  if last == 0 { return away != 0 }
+
+  // Rounding, as to float32, may leave a global grid's end cells just short of the seam or a pole.
+  slack = if axis is :time | :depth { 0 } else { axes.degree / 10_000 }
+  if index == 0 and away > 0 { return 2 * (away - slack) > points[1] - points[0] }
+  index == last and 2 * (-away - slack) > points[last] - points[last - 1]
 }
 
 // The coordinates of the selected points. Longitudes are numbered from the range's western end, so
