@@ -221,6 +221,17 @@ def check_longest_axes():
     assert thin["axes"]["time"]["values"] == axes["time"]["values"][::2]
 
 
+def check_longest_halfway_axis():
+    """Each of a million longitudes is halfway between two units, so each is looked up in the grid."""
+    spot = {**{axis: {"values": [0]} for axis in AXES}, "time": AXES["time"]}
+    west = {**spot, "longitude": {"start": -179.97802734375, "step": 0.0003, "count": 1_000_000}}
+    values = [float(f"{18_002_197_265_625 + i * 30_000_000}e-11") for i in range(1_000_000)]
+    east = {**spot, "longitude": {"values": values[::-1]}}
+    put_json("/datasets/halves", {"cell": CELL, "axes": west})
+    put_json("/datasets/halves/files/all", {"cell": CELL, "order": list(east), "axes": east})
+    assert describe(f"longitude={values[1]}..{values[-2]}", "halves")["shape"] == [3, 1, 1, 999_998]
+
+
 def check_longest_lengthening():
     """The grid reaches a million times, beside a million depths, in two steps."""
     path = "/datasets/growing"
@@ -262,6 +273,7 @@ if __name__ == "__main__":
         check_whole_grid(server)
         check_removal_during_download()
         check_longest_axes()
+        check_longest_halfway_axis()
         check_longest_lengthening()
         server.terminate()
         assert server.wait(30) == 0
