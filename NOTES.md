@@ -46,7 +46,8 @@
   times in the years 0 to 9999.
 - A grid's values may come in any order, and are sorted. None may repeat, so a grid or a file can't
   have both 0 and 360.
-- A file that has only every second point of the grid is incompatible.
+- A file that has only every second point of the grid is incompatible. A regional grid's two edges
+  count as neighbors.
 - A file takes up its cells as soon as it's described, so an overlap is refused then. They read as
   the fill value until its bytes are uploaded.
 - A file's description never changes. Sending the same one again gets 204, even after times were

@@ -1,4 +1,6 @@
 # Reviews
+The bugs below have since been fixed, and the questions settled. README.md and NOTES.md say what holds
+today.
 
 ## 2027-01-08, at a038a8f
 One new bug was found. This review looked where the one below didn't. The code is the same, so that
