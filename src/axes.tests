@@ -1,8 +1,11 @@
 // Writes the same coordinates in different ways, through the server.
 import json
 import random
-import server/scenarios { Reply, anonymous }
-import ./scenes { Sketch, add_file, along, declare, listed, put_bytes, staff, stepped, with_server }
+import server/scenarios { anonymous }
+import ./scenes {
+  Sketch, add_file, along, ask, bytes_of, declare, listed, staff, stepped, store, with_file,
+  with_server,
+}
 
 with scenarios
 
@@ -10,11 +13,7 @@ with scenarios
 // file of them all.
 fn with_earlier_points(axis: Axis, units: [Int], scene: fn()) {
   sketch = along(axis, listed(units.map(point => F64(point) / 3.6e9)))
-  with_server(() => {
-    expect declare(sketch).status() == 201 and add_file("all", sketch).status() == 201
-    expect put_bytes("all", "a0a1a2a3a4a5"[..2 * units.size]).status() == 200
-    scene()
-  })
+  with_file(sketch, "a0a1a2a3a4a5"[..2 * units.size], scene)
 }
 
 // From -0.10986328125 by 0.0439453125, by steps and then listed. Each fell halfway between two
@@ -61,10 +60,6 @@ test "a link from an earlier build keeps its bytes, even if its grid's step was 
   })
 }
 
-fn ask(query: Str) -> Reply { anonymous().get("/datasets/sea/slice?{query}") }
-
-fn bytes_at(query: Str) -> Text { anonymous().get(ask(query).text_at("url")).body }
-
 // 360 degrees in 8,192 cells, whose centers are all halfway between two units.
 const cell = 0.0439453125
 
@@ -75,9 +70,9 @@ test "a grid by centers has the same latitudes by steps, listed, asked for and r
     expect declare(along(:latitude, listed(centers))).status() == 204
 
     three = along(:latitude, listed([0.02197265625, 0.06591796875, 0.10986328125]))
-    expect add_file("three", three).status() == 201 and put_bytes("three", "a0a1a2").status() == 200
-    expect bytes_at("latitude=0.02197265625..0.10986328125") == "a0a1a2"
-    expect bytes_at("latitude=0.02197265625") == "a0"
+    store("three", three, "a0a1a2")
+    expect bytes_of(ask("latitude=0.02197265625..0.10986328125")) == "a0a1a2"
+    expect bytes_of(ask("latitude=0.02197265625")) == "a0"
 
     expect staff().delete("/datasets/sea/files/three").status() == 204
     expect add_file("all", along(:latitude, stepped(89.97802734375, -cell, 4096))).status() == 201
@@ -147,15 +142,15 @@ test "a coordinate names the same point by steps, listed, asked for, or a turn a
     }
 
     cells = List.filled_by(even_count, i => i.zero_pad(2))
-    _ = add_file("all", even.ways(0)[0])
-    _ = put_bytes("all", cells.join(""))
+    store("all", even.ways(0)[0], cells.join(""))
     for i in 0..even_count {
       turns = numberings[i % numberings.size]
       (point, last) = (even.point(i, turns), even.point(even_count - 1))
-      expect bytes_at("{axis.name}={point}") == cells[i]
-      expect bytes_at("{axis.name}={even.point(0)}..{even.point(i, min(turns, 0))}")
+      expect bytes_of(ask("{axis.name}={point}")) == cells[i]
+      expect bytes_of(ask("{axis.name}={even.point(0)}..{even.point(i, min(turns, 0))}"))
         == cells[..i + 1].join("")
-      expect bytes_at("{axis.name}={even.point(i, max(turns, 0))}..{last}") == cells[i..].join("")
+      expect bytes_of(ask("{axis.name}={even.point(i, max(turns, 0))}..{last}"))
+        == cells[i..].join("")
     }
 
     // A number that's over a unit away is another point.
@@ -177,8 +172,8 @@ test "a dataset from an earlier build keeps its points, and its own numbers now 
     first_written = along(:latitude, stepped(-0.10986328125, cell, 6))
     expect declare(first_written).status() == 204 and add_file("all", first_written).status() == 204
     for i, path in paths { expect staff().put(path, shown[i]).status() == 204 }
-    expect bytes_at("latitude=-0.10986328125..-0.02197265625") == "a0a1a2"
-    expect bytes_at("latitude=0.02197265625..0.10986328125") == "a3a4a5"
+    expect bytes_of(ask("latitude=-0.10986328125..-0.02197265625")) == "a0a1a2"
+    expect bytes_of(ask("latitude=0.02197265625..0.10986328125")) == "a3a4a5"
 
     longer = shown[0].replace(`00Z"`, `00Z","2026-01-02T12:00:00Z"`)
     expect staff().put(paths[0], longer).body == `{"added":1}`
@@ -188,13 +183,9 @@ test "a dataset from an earlier build keeps its points, and its own numbers now 
 
 test "a tie goes south, whether the points or the value are halfway between two units" {
   first = each(-2.0, -2.5) * cell
-  with_server(() => {
-    sketch = along(:latitude, stepped(first, cell, 6))
-    _ = declare(sketch)
-    _ = add_file("all", sketch)
-    _ = put_bytes("all", "a0a1a2a3a4a5")
+  with_file(along(:latitude, stepped(first, cell, 6)), "a0a1a2a3a4a5", () => {
     for i in 0..5 {
-      expect bytes_at("latitude=~{first + (F64(i) + 0.5) * cell}") == "a{i}"
+      expect bytes_of(ask("latitude=~{first + (F64(i) + 0.5) * cell}")) == "a{i}"
     }
   })
 }

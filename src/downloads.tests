@@ -1,7 +1,9 @@
 import json
 import tasks
 import server/scenarios { Reply, anonymous, power_loss, set_disk_fault, start, wait }
-import ./scenes { Sketch, add_file, is_refused, put_bytes, staff, with_sea }
+import ./scenes {
+  Sketch, add_file, ask, bytes_of, is_refused, link, put_bytes, staff, store, with_sea,
+}
 
 with scenarios
 
@@ -23,13 +25,6 @@ fn with_files(scene: fn()) {
     scene()
   })
 }
-
-fn store(name: Str, sketch: Sketch, bytes: Str) {
-  expect add_file(name, sketch).status() == 201
-  expect put_bytes(name, bytes).status() == 200
-}
-
-fn ask(query: Str) -> Reply { anonymous().get("/datasets/sea/slice?{query}") }
 
 const pacific = "longitude=80..-100&latitude=-30..10&depth=0..1&time=2026-01-01"
 
@@ -81,8 +76,6 @@ test "a query that can't be served is refused, with the field at fault" {
   })
 }
 
-fn link(query: Str) -> Text { ask(query).text_at("url") }
-
 fn get_range(url: Str, range: Str) -> Reply {
   anonymous().with_header("range", "bytes={range}").get(url)
 }
@@ -92,17 +85,17 @@ const surface_cells = "......e0" + "w2w3..e1" + "w0w1..e2"
 
 test "a slice joins its files across the seam, and fills what they lack" {
   with_files(() => {
-    expect anonymous().get(link(pacific)).body == "e0..e1w2"
-    expect anonymous().get(link("{pacific}&order=time,depth,longitude,latitude")).body == "e0e1..w2"
-    expect anonymous().get(link(whole_surface)).body == surface_cells
-    expect anonymous().get(link("time=2026-01-02")).body == "..".repeat(36)
+    expect bytes_of(ask(pacific)) == "e0..e1w2"
+    expect bytes_of(ask("{pacific}&order=time,depth,longitude,latitude")) == "e0e1..w2"
+    expect bytes_of(ask(whole_surface)) == surface_cells
+    expect bytes_of(ask("time=2026-01-02")) == "..".repeat(36)
   })
 }
 
 test "a file that's described but not uploaded has no cells yet" {
   with_files(() => {
     _ = add_file("middle", Sketch { ..surface, longitude: `{"values":[0]}` })
-    expect anonymous().get(link(whole_surface)).body == surface_cells
+    expect bytes_of(ask(whole_surface)) == surface_cells
   })
 }
 
@@ -146,7 +139,7 @@ test "a link gives the same bytes after a new file, a repeated upload and a powe
     power_loss()
     start([])
     expect get_range(url, "3-").body == surface_cells[3..]
-    expect anonymous().get(link(whole_surface)).body == "....m0e0" + "w2w3m1e1" + "w0w1m2e2"
+    expect bytes_of(ask(whole_surface)) == "....m0e0" + "w2w3m1e1" + "w0w1m2e2"
   })
 }
 
@@ -156,7 +149,7 @@ test "a link is refused once one of its files has other bytes" {
     _ = put_bytes("west", "W0W1W2W3")
     expect is_refused(get_range(url, "4-"), 410, "slice_gone")
     expect anonymous().get(elsewhere).body == "e0e1e2"
-    expect anonymous().get(link(pacific)).body == "e0..e1W2"
+    expect bytes_of(ask(pacific)) == "e0..e1W2"
   })
 }
 
@@ -263,7 +256,7 @@ test "a link is refused once one of its files is removed, and a new link has the
     url = link(pacific)
     expect staff().delete("/datasets/sea/files/east").status() == 204
     expect is_refused(get_range(url, "4-"), 410, "slice_gone")
-    expect anonymous().get(link(pacific)).body == "......w2"
+    expect bytes_of(ask(pacific)) == "......w2"
   })
 }
 

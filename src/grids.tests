@@ -2,13 +2,11 @@
 import json
 import tasks
 import server/scenarios { Reply, anonymous, power_loss, start }
-import ./scenes { Sketch, add_file, daily, declare, is_refused, one_day, staff, with_example }
+import ./scenes {
+  Sketch, add_file, ask, bytes_of, daily, declare, is_refused, one_day, staff, store, with_example,
+}
 
 with scenarios
-
-fn ask(query: Str) -> Reply { anonymous().get("/datasets/sea/slice?{query}") }
-
-fn bytes_of(slice: Reply) -> Text { anonymous().get(slice.text_at("url")).body }
 
 fn time_count() -> Int {
   anonymous().get("/datasets/sea").int_at("axes.time.values.size")
@@ -20,7 +18,7 @@ fn has_added(reply: Reply, count: Int) -> Bool {
 
 fn add_second_year() {
   expect has_added(declare(daily(730)), 365)
-  scenes.store_day("new-year", "2027-01-01", "c0c1c2c3d0d1d2d3")
+  store("new-year", one_day("2027-01-01"), "c0c1c2c3d0d1d2d3")
 }
 
 const mooring = "longitude=0&latitude=30&depth=0.5"
@@ -166,7 +164,7 @@ test "a link to added times keeps its bytes when more are added" {
     links = unchanged.map(query => ask(query).text_at("url"))
 
     expect has_added(declare(daily(731)), 1)
-    scenes.store_day("third", "2028-01-01", "e0e1e2e3f0f1f2f3")
+    store("third", one_day("2028-01-01"), "e0e1e2e3f0f1f2f3")
     power_loss()
     start([])
     expect bytes_of(slice) == "a0c0" and bytes_of(ask("{mooring}&stride=time:365")) == "a0c0e0"

@@ -4,7 +4,7 @@ import json
 import random { Rng }
 import system { Disk }
 import server/scenarios { TestClient, anonymous }
-import ./scenes { Sketch }
+import ./scenes { Sketch, link, stepped, with_file }
 
 with scenarios
 
@@ -13,7 +13,7 @@ data Stretch { at: Int, end: Int }
 
 // Returns a slice's bytes, and the reads that they took.
 fn download(client: TestClient, query: Str) -> (List<u8>, List<Stretch>) {
-  url = anonymous().get("/datasets/sea/slice?{query}").text_at("url")
+  url = link(query)
   earlier = Disk.read_at_yielding.calls.size
   bytes = client.get(url).bytes()
   fetched = Disk.read_at_yielding.calls[earlier..].map(call => {
@@ -28,27 +28,13 @@ fn cell_of(size: Int) -> Text {
   json.object().put("size", size).put("format", "any").put("fill", "00".repeat(size)).finish()
 }
 
-fn axis_of(start: Int, step: F64, count: Int) -> Text {
-  json.object().put("start", start).put("step", step).put("count", count).finish()
-}
-
-// Runs a scene with one file that covers its grid.
-fn with_file(sketch: Sketch, bytes: [u8], scene: fn()) {
-  scenes.with_server(() => {
-    expect scenes.declare(sketch).status() == 201
-    expect scenes.add_file("all", sketch).status() == 201
-    expect scenes.put_bytes("all", bytes).status() == 200
-    scene()
-  })
-}
-
 fn with_rows(rows: Int, columns: Int, cell_size: Int, scene: fn()) {
   sketch = Sketch {
     cell: cell_of(cell_size),
     time: `{"values":["2026-01-01T12:00:00Z"]}`,
     depth: `{"values":[0]}`,
-    latitude: axis_of(0, 0.01, rows),
-    longitude: axis_of(0, 0.01, columns),
+    latitude: stepped(0.0, 0.01, rows),
+    longitude: stepped(0.0, 0.01, columns),
   }
 
   with_file(sketch, "x".repeat(rows * columns * cell_size), scene)
@@ -121,8 +107,8 @@ test "wanted bytes are fetched together if and only if they're within 4 KiB" (se
   sketch = Sketch {
     cell: cell_of(size),
     order: json.encode(any_order(edit rng)),
-    latitude: [axis_of(0, 1.0, 10), axis_of(9, -1.0, 10)][rng.below(2)],
-    longitude: axis_of(rng.below(12) * 30, 30.0, 12),
+    latitude: [stepped(0.0, 1.0, 10), stepped(9.0, -1.0, 10)][rng.below(2)],
+    longitude: stepped(F64(rng.below(12) * 30), 30.0, 12),
   }
 
   var stored = List<u8>()

@@ -1,12 +1,8 @@
 // Asks the server for slices of README.md's example, with queries that are right and wrong.
 import server/scenarios { Reply, anonymous, kill, start }
-import ./scenes { Sketch, is_refused, with_example }
+import ./scenes { Sketch, ask, bytes_of, is_refused, one_day, store, with_example }
 
 with scenarios
-
-fn store_january(day: Str, bytes: Str) { scenes.store_day("jan-{day}", "2026-01-{day}", bytes) }
-
-fn ask(query: Str) -> Reply { anonymous().get("/datasets/sea/slice?{query}") }
 
 fn is_invalid(reply: Reply, field: Str) -> Bool {
   is_refused(reply, 400, "invalid") and reply.text_at("field") == field
@@ -146,8 +142,6 @@ test "every field of a query is obeyed or refused" (sound: Set<Known>, drawn: Fi
   })
 }
 
-fn bytes_of(slice: Reply) -> Text { anonymous().get(slice.text_at("url")).body }
-
 fn values(slice: Reply, axis: Str) -> Text { slice.json_at("axes.{axis}.values") }
 
 fn is_empty(reply: Reply, field: Str) -> Bool {
@@ -278,8 +272,8 @@ test "a stride with an unknown or repeated axis, a bad N or an empty pair is ref
 
 test "a thinned link depends only on the files that hold a kept cell" {
   with_example(() => {
-    store_january("02", "c0c1c2c3d0d1d2d3")
-    store_january("03", "e0e1e2e3f0f1f2f3")
+    store("jan-02", one_day("2026-01-02"), "c0c1c2c3d0d1d2d3")
+    store("jan-03", one_day("2026-01-03"), "e0e1e2e3f0f1f2f3")
     slice = ask("longitude=0&latitude=30&depth=0.5&time=2026-01-01..2026-01-06&stride=time:2")
     expect values(slice, "time")
       == `["2026-01-01T12:00:00Z","2026-01-03T12:00:00Z","2026-01-05T12:00:00Z"]`
@@ -288,7 +282,7 @@ test "a thinned link depends only on the files that hold a kept cell" {
     expect scenes.put_bytes("jan-02", "C0C1C2C3D0D1D2D3").status() == 200
     expect bytes_of(slice) == "a0e0.."
     expect scenes.staff().delete("/datasets/sea/files/jan-02").status() == 204
-    store_january("05", "g0g1g2g3h0h1h2h3")
+    store("jan-05", one_day("2026-01-05"), "g0g1g2g3h0h1h2h3")
     kill()
     start([])
     expect bytes_of(slice) == "a0e0.."

@@ -1,6 +1,6 @@
 // Helpers for the tests that run the real server on a simulated network, disk and clock.
 import json
-import server/scenarios { Reply, TestClient, as_user }
+import server/scenarios { Reply, TestClient, anonymous, as_user }
 import ./axes { Axis, per_axis }
 import ./main
 
@@ -73,7 +73,16 @@ pub fn with_sea(scene: fn()) {
 pub fn with_example(scene: fn()) {
   with_server(() => {
     expect declare(daily(365)).status() == 201
-    store_day("jan-01", "2026-01-01", "a0a1a2a3b0b1b2b3")
+    store("jan-01", one_day("2026-01-01"), "a0a1a2a3b0b1b2b3")
+    scene()
+  })
+}
+
+// Runs a scene in which "sea" has that grid, and the file "all" covers it.
+pub fn with_file(sketch: Sketch, bytes: [u8], scene: fn()) {
+  with_server(() => {
+    expect declare(sketch).status() == 201
+    store("all", sketch, bytes)
     scene()
   })
 }
@@ -93,11 +102,6 @@ pub fn one_day(date: Str) -> Sketch {
   }
 }
 
-pub fn store_day(name: Str, date: Str, bytes: Str) {
-  expect add_file(name, one_day(date)).status() == 201
-  expect put_bytes(name, bytes).status() == 200
-}
-
 pub fn add_file(name: Str, sketch: Sketch) -> Reply {
   staff().put("/datasets/sea/files/{name}", sketch.array())
 }
@@ -105,3 +109,17 @@ pub fn add_file(name: Str, sketch: Sketch) -> Reply {
 pub fn put_bytes(name: Str, bytes: [u8]) -> Reply {
   staff().call_with_bytes("PUT", "/datasets/sea/files/{name}/data", bytes)
 }
+
+// Describes a new file, and uploads its bytes.
+pub fn store(name: Str, sketch: Sketch, bytes: [u8]) {
+  expect add_file(name, sketch).status() == 201
+  expect put_bytes(name, bytes).status() == 200
+}
+
+// Asks for the description of a slice of "sea".
+pub fn ask(query: Str) -> Reply { anonymous().get("/datasets/sea/slice?{query}") }
+
+pub fn link(query: Str) -> Text { ask(query).text_at("url") }
+
+// Downloads the slice that a reply describes.
+pub fn bytes_of(slice: Reply) -> Text { anonymous().get(slice.text_at("url")).body }

@@ -132,7 +132,7 @@ fn Model.cell_at(self, place: Place) -> (Text, Upload?) {
 // Asks for a slice, and works out its bytes from the order and axes that its description gives.
 // Only the first day has files.
 fn Model.ask(edit self, query: Str) {
-  slice = anonymous().get("/datasets/sea/slice?depth=0.5&{query}")
+  slice = scenes.ask("depth=0.5&{query}")
   latitudes = json.decode<List<Int>>(slice.json_at("axes.latitude.values"))
   longitudes = json.decode<List<Int>>(slice.json_at("axes.longitude.values"))
   cells = places(latitudes, longitudes, slice.text_at("order.3") == "latitude")

@@ -1,9 +1,7 @@
 import tasks
 import server/saved_state
-import server/scenarios {
-  anonymous, count_files_containing, send_sigterm, set_disk_fault, start, wait,
-}
-import ./scenes { Sketch }
+import server/scenarios { count_files_containing, send_sigterm, set_disk_fault, start, wait }
+import ./scenes { Sketch, ask, bytes_of }
 
 with scenarios
 
@@ -137,8 +135,7 @@ test "an upload outlasts a start with any backup that was taken during it" {
     }
 
     start_with(current)
-    url = anonymous().get("/datasets/sea/slice").text_at("url")
-    expect anonymous().get(url).body == bytes
+    expect bytes_of(ask("")) == bytes
   })
 }
 
