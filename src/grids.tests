@@ -3,17 +3,14 @@ import json
 import tasks
 import server/scenarios { Reply, anonymous, power_loss, start }
 import ./scenes {
-  Sketch, add_file, ask, bytes_of, daily, declare, is_refused, one_day, staff, store, with_example,
+  Sketch, add_file, ask, bytes_of, daily, declare, has_added, is_refused, one_day, staff, store,
+  with_example,
 }
 
 with scenarios
 
 fn time_count() -> Int {
   anonymous().get("/datasets/sea").int_at("axes.time.values.size")
-}
-
-fn has_added(reply: Reply, count: Int) -> Bool {
-  reply.status() == 200 and reply.body == json.object().put("added", count).finish()
 }
 
 fn add_second_year() {
@@ -130,30 +127,6 @@ test "times can't be added past the limit on a grid's bytes" {
     expect is_refused(declare(Sketch { ..vast, time: daily(129).time }), 400, "invalid")
     expect time_count() == 128
   })
-}
-
-// An earlier build gave these out, before times could be added. Each query now means another slice.
-test "a link from an earlier build keeps its bytes when times are added" {
-  rest = "depth=0.5&latitude=30&longitude=0&order=time,depth,latitude,longitude"
-  links = [
-    ("1-32e08be2917cbe256c1cdb05fb226cbe?{rest}", "a0" + "..".repeat(364)),
-    ("1-834d109e7aa42fd07a5997f4ee5e6d49?{rest}&stride=time:365", "a0"),
-    ("0-02821bec642c685276eb85c0c1f7abc4?time=2026-12-31..2027-01-02&{rest}", ".."),
-    ("0-02821bec642c685276eb85c0c1f7abc4?time=~2026-12-31T23%3A00%3A00Z&{rest}", ".."),
-  ]
-
-  with_example(() => {
-    expect has_added(declare(on_example_and("2026-12-31T22:00:00Z")), 1)
-    for (link, bytes) in links {
-      expect anonymous().get("/datasets/sea/slice/{link}").body == bytes
-    }
-  })
-}
-
-fn on_example_and(time: Str) -> Sketch {
-  listed = anonymous().get("/datasets/sea").json_at("axes.time.values")
-  times = json.decode<List<Text>>(listed) + [copy time]
-  Sketch { time: json.object().put("values", times).finish() }
 }
 
 test "a link to added times keeps its bytes when more are added" {

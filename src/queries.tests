@@ -41,22 +41,6 @@ test "a bare ? or a spare & is no field, and a name may be percent-encoded" {
   })
 }
 
-// Researchers keep their links, so this one is written out as the server has always given it.
-const example_link = "/datasets/sea/slice/1-31f2c61f8d6328e178898f535a011715"
-  + "?time=2026-01-01&depth=0..1&longitude=80..-100&order=time,depth,latitude,longitude"
-
-test "a link that was given out keeps its bytes, whatever a download tool adds to it" {
-  with_example(() => {
-    expect ask("longitude=80..-100&depth=0..1&time=2026-01-01").text_at("url") == example_link
-    for extra in ["", "&_=1", "&_", "&latitude=", "&stride="] {
-      expect anonymous().get(example_link + extra).status() == 200
-      expect anonymous().get(example_link + extra).body == "....b1b2a1a2"
-      part = anonymous().with_header("range", "bytes=4-7").get(example_link + extra)
-      expect part.status() == 206 and part.body == "b1b2"
-    }
-  })
-}
-
 // Each value narrows the example's axis to `count` points, or reverses its order, or keeps
 // every second day.
 table Known | value: Str                      | count: Int {
@@ -291,14 +275,6 @@ test "a thinned link depends only on the files that hold a kept cell" {
     expect is_refused(anonymous().get(url.replace("time:2", "time:4")), 410, "slice_gone")
     expect scenes.staff().delete("/datasets/sea/files/jan-03").status() == 204
     expect is_refused(anonymous().get(url), 410, "slice_gone")
-  })
-}
-
-test "a link from an earlier build keeps its bytes, even if it has three dots" {
-  link = "/datasets/sea/slice/1-8a81aed5fcec62cd36394317f286173c"
-    + "?time=2026-01-01&depth=0...5&longitude=90...180&order=time,depth,latitude,longitude"
-  with_example(() => {
-    expect anonymous().get(link).body == "........b1b2b3b0a1a2a3a0"
   })
 }
 

@@ -25,6 +25,10 @@ pub fn is_refused(reply: Reply, status: Int, code: Str) -> Bool {
   reply.status() == status and reply.text_at("error") == code
 }
 
+pub fn has_added(reply: Reply, count: Int) -> Bool {
+  reply.status() == 200 and reply.body == json.object().put("added", count).finish()
+}
+
 // The parts of a description, in JSON. The defaults make a coarse grid of the whole globe.
 pub data Sketch {
   cell: Text = `{"size":2,"format":"letters","fill":"2e2e"}`,
