@@ -159,42 +159,3 @@ test "a step of 0.0833333333 stands for 1/12 degree" {
     expect values.size == 13 and values[0] == 179.0 and values[12] == 180.0
   })
 }
-
-// The point that a ~ value gets, to six places.
-fn point_near(axis: Str, value: Str) -> Text {
-  ask("{axis}=~{value}").text_at("axes.{axis}.values.0").to_float()?.to_fixed(6) else "no number"
-}
-
-test "a global grid by centers has a point for the date line, the prime meridian and the pole" {
-  step = 0.008928571428571428
-  centers = Sketch {
-    ..along(:longitude, stepped(-179.99553571428572, step, 40_320)),
-    latitude: stepped(-89.99553571428572, step, 20_160),
-  }
-
-  with_server(() => {
-    expect declare(centers).status() == 201
-    expect point_near("longitude", "180") == "179.995536"
-    expect point_near("longitude", "-180") == "-180.004464"
-    expect point_near("latitude", "90") == "89.995536"
-
-    _ = staff().delete("/datasets/sea")
-    expect declare(along(:longitude, stepped(0.004464285714285714, step, 40_320))).status() == 201
-    expect point_near("longitude", "0") == "-0.004464"
-  })
-}
-
-test "a global grid whose centers were kept as float32 has a point for the date line" {
-  centers = List.filled_by(3600, i => F64(F32(F64(2 * i - 3599) / 20.0)))
-  with_server(() => {
-    expect declare(along(:longitude, listed(centers))).status() == 201
-    expect point_near("longitude", "180") == "179.949997"
-  })
-}
-
-test "an axis of one point still takes only its own value" {
-  with_server(() => {
-    _ = declare(along(:depth, listed([0.0])))
-    for query in ["latitude=~0.00001", "longitude=~-0.00001"] { expect ask(query).status() == 422 }
-  })
-}

@@ -1,12 +1,8 @@
 // Asks the server for slices of README.md's example, with queries that are right and wrong.
-import server/scenarios { Reply, anonymous, kill, start }
-import ./scenes { Sketch, ask, bytes_of, is_refused, one_day, store, with_example }
+import server/scenarios { Reply, anonymous }
+import ./scenes { ask, is_invalid, values, with_example }
 
 with scenarios
-
-fn is_invalid(reply: Reply, field: Str) -> Bool {
-  is_refused(reply, 400, "invalid") and reply.text_at("field") == field
-}
 
 test "an unknown field is refused, with a list of the known ones" {
   with_example(() => {
@@ -126,158 +122,6 @@ test "every field of a query is obeyed or refused" (sound: Set<Known>, drawn: Fi
   })
 }
 
-fn values(slice: Reply, axis: Str) -> Text { slice.json_at("axes.{axis}.values") }
-
-fn is_empty(reply: Reply, field: Str) -> Bool {
-  is_refused(reply, 422, "empty_slice") and reply.text_at("field") == field
-}
-
-const new_year_noon = `["2026-01-01T12:00:00Z"]`
-
-test "~ takes the nearest point, and numbers its longitude within half a turn of the value" {
-  with_example(() => {
-    for (asked, given, bytes) in [(170, 180, "a2"), (-170, -180, "a2"), (350, 360, "a0")] {
-      slice = ask("longitude=~{asked}&latitude=~22&depth=~0&time=~2026-01-01")
-      expect slice.json_at("shape") == "[1,1,1,1]" and values(slice, "time") == new_year_noon
-      expect values(slice, "depth") == "[0.5]" and values(slice, "latitude") == "[30]"
-      expect values(slice, "longitude") == "[{given}]" and bytes_of(slice) == bytes
-    }
-  })
-}
-
-test "a tie goes to the earlier, shallower, southern or western point" {
-  with_example(() => {
-    for (asked, given, bytes) in [(135, 90, "b1"), (-135, -180, "b2")] {
-      slice = ask("longitude=~{asked}&latitude=~15&depth=~5.25&time=~2026-01-02T00:00:00Z")
-      expect values(slice, "time") == new_year_noon
-      expect values(slice, "depth") == "[0.5]" and values(slice, "latitude") == "[0]"
-      expect values(slice, "longitude") == "[{given}]" and bytes_of(slice) == bytes
-    }
-  })
-}
-
-test "~ takes the nearest point even if no file holds it" {
-  with_example(() => {
-    slice = ask("longitude=0&latitude=~-16&depth=~0&time=%7E2026-01-01")
-    expect values(slice, "latitude") == "[-30]" and slice.json_at("files") == "[]"
-    expect bytes_of(slice) == ".."
-  })
-}
-
-test "~ reaches past an end by half of the last gap, and no further" {
-  with_example(() => {
-    expect values(ask("latitude=~45"), "latitude") == "[30]"
-    expect values(ask("depth=~295"), "depth") == "[200]"
-    expect values(ask("time=~2027-01-01T00:00:00Z"), "time") == `["2026-12-31T12:00:00Z"]`
-    for query in ["latitude=~45.001", "depth=~296", "time=~2027-01-01", "depth=~-4.250001"] {
-      expect is_empty(ask(query), query.cut('=').0)
-    }
-  })
-}
-
-test "a mooring outside a regional grid doesn't get its edge" {
-  scenes.with_server(() => {
-    expect scenes.declare(Sketch { longitude: `{"values":[170,180,190]}` }).status() == 201
-    expect values(ask("longitude=~-165"), "longitude") == "[-170]"
-    expect is_empty(ask("longitude=~-164"), "longitude")
-    expect is_empty(ask("longitude=~0"), "longitude")
-  })
-}
-
-test "a ~ with no value, a bad one or a range is refused" {
-  with_example(() => {
-    for value in ["~", "~0..10", "0..~10", "~0..~10", "~0..0", "~~0", "0~", "~deep", "~1e9"] {
-      expect is_invalid(ask("depth={value}"), "depth")
-    }
-
-    expect is_invalid(ask("time=~"), "time")
-    expect is_invalid(ask("time=~2026-01-01..2026-01-02"), "time")
-    expect is_invalid(ask("time=~2030-01-01&latitude=~91"), "latitude")
-  })
-}
-
-test "a stride counts on across the seam, in any order and for any range of bytes" {
-  with_example(() => {
-    surface = "longitude=80..79&depth=~0&time=2026-01-01"
-    halved = ask("{surface}&stride=longitude:2,latitude:2")
-    expect values(halved, "latitude") == "[-30,30]" and values(halved, "longitude") == "[90,270]"
-    expect halved.int_at("size") == 8 and bytes_of(halved) == "....a1a3"
-
-    thirds = ask("{surface}&stride=longitude:3")
-    expect values(thirds, "longitude") == "[90,360]" and bytes_of(thirds) == "....b1b0a1a0"
-    part = anonymous().with_header("range", "bytes=5-8").get(thirds.text_at("url"))
-    expect part.status() == 206 and part.body == "1b0a"
-
-    turned = ask("{surface}&stride=longitude:3&order=time,depth,longitude,latitude")
-    expect bytes_of(turned) == "..b1a1..b0a0"
-  })
-}
-
-test "a stride thins a whole axis by its points, however they're spaced" {
-  with_example(() => {
-    weekly = ask("stride=time:7")
-    expect weekly.json_at("shape") == "[53,3,3,4]"
-    expect weekly.text_at("axes.time.values.52") == "2026-12-31T12:00:00Z"
-
-    sparse = ask("stride=depth:2,time:1000000")
-    expect sparse.json_at("shape") == "[1,2,3,4]" and values(sparse, "time") == new_year_noon
-    expect values(sparse, "depth") == "[0.5,200]"
-
-    expect ask("depth=~9&latitude=0&stride=depth:5,latitude:02").json_at("shape") == "[365,1,1,4]"
-  })
-}
-
-test "a stride with an unknown or repeated axis, a bad N or an empty pair is refused" {
-  invalid = [
-    "12",
-    "lon:2",
-    "time:0",
-    "time:1.5",
-    "time:1000001",
-    "time:2,",
-    "time:2,time:2",
-    "time:1,time:1",
-    ",time:2",
-    "time",
-    "time:",
-    "time:%2B2",
-    "time:-2",
-    "time:1e3",
-    "time:2:2",
-    "time:2,%20depth:2",
-    "time:18446744073709551618",
-  ]
-
-  with_example(() => {
-    for text in invalid { expect is_invalid(ask("stride={text}"), "stride") }
-    expect is_invalid(ask("depth=~296&stride=12"), "stride")
-  })
-}
-
-test "a thinned link depends only on the files that hold a kept cell" {
-  with_example(() => {
-    store("jan-02", one_day("2026-01-02"), "c0c1c2c3d0d1d2d3")
-    store("jan-03", one_day("2026-01-03"), "e0e1e2e3f0f1f2f3")
-    slice = ask("longitude=0&latitude=30&depth=0.5&time=2026-01-01..2026-01-06&stride=time:2")
-    expect values(slice, "time")
-      == `["2026-01-01T12:00:00Z","2026-01-03T12:00:00Z","2026-01-05T12:00:00Z"]`
-    expect slice.json_at("files") == `["jan-01","jan-03"]` and bytes_of(slice) == "a0e0.."
-
-    expect scenes.put_bytes("jan-02", "C0C1C2C3D0D1D2D3").status() == 200
-    expect bytes_of(slice) == "a0e0.."
-    expect scenes.staff().delete("/datasets/sea/files/jan-02").status() == 204
-    store("jan-05", one_day("2026-01-05"), "g0g1g2g3h0h1h2h3")
-    kill()
-    start([])
-    expect bytes_of(slice) == "a0e0.."
-
-    url = slice.text_at("url")
-    expect is_refused(anonymous().get(url.replace("time:2", "time:4")), 410, "slice_gone")
-    expect scenes.staff().delete("/datasets/sea/files/jan-03").status() == 204
-    expect is_refused(anonymous().get(url), 410, "slice_gone")
-  })
-}
-
 test "three dots in a row are refused, and a dot at either end of a range isn't" {
   with_example(() => {
     for query in ["latitude=-30...30", "longitude=90...180", "depth=0...5", "depth=0.%2E.5"] {
@@ -319,16 +163,6 @@ test "a text of digits and dots is obeyed only if it can be read in just one way
           expect is_invalid(reply, axis)
         }
       }
-    }
-  })
-}
-
-test "~ reaches 0.0001 degree further on a latitude, but no further on a depth" {
-  with_example(() => {
-    expect values(ask("latitude=~45.0001"), "latitude") == "[30]"
-    expect values(ask("latitude=~-45.0001"), "latitude") == "[-30]"
-    for query in ["latitude=~45.00011", "latitude=~-45.00011", "depth=~295.00001"] {
-      expect is_empty(ask(query), query.cut('=').0)
     }
   })
 }

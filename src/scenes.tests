@@ -25,6 +25,10 @@ pub fn is_refused(reply: Reply, status: Int, code: Str) -> Bool {
   reply.status() == status and reply.text_at("error") == code
 }
 
+pub fn is_invalid(reply: Reply, field: Str) -> Bool {
+  is_refused(reply, 400, "invalid") and reply.text_at("field") == field
+}
+
 pub fn has_added(reply: Reply, count: Int) -> Bool {
   reply.status() == 200 and reply.body == json.object().put("added", count).finish()
 }
@@ -96,6 +100,9 @@ pub fn daily(count: Int) -> Sketch {
   Sketch { time: `{"start":"2026-01-01T12:00:00Z","step":86400,"count":` + "{count}" + "}" }
 }
 
+// The time of the example's jan-01, as `values` gives it.
+pub const new_year_noon = `["2026-01-01T12:00:00Z"]`
+
 // A file that's like the example's jan-01, but for any date.
 pub fn one_day(date: Str) -> Sketch {
   Sketch {
@@ -127,3 +134,6 @@ pub fn link(query: Str) -> Text { ask(query).text_at("url") }
 
 // Downloads the slice that a reply describes.
 pub fn bytes_of(slice: Reply) -> Text { anonymous().get(slice.text_at("url")).body }
+
+// The coordinates that a reply lists along an axis, in JSON.
+pub fn values(slice: Reply, axis: Str) -> Text { slice.json_at("axes.{axis}.values") }
