@@ -1,7 +1,7 @@
 // Writes the same coordinates in different ways, through the server.
-import json
 import random
-import server/scenarios { anonymous }
+import server/scenarios
+import ./axes { Axis }
 import ./scenes {
   Sketch, add_file, along, ask, bytes_of, declare, listed, staff, stepped, store, with_file,
   with_server,
@@ -133,29 +133,5 @@ test "a meridian that's halfway between two units is still one meridian" {
     _ = staff().delete("/datasets/sea")
     expect declare(along(:longitude, listed([west]))).status() == 201
     expect ask("longitude=~{west}").status() == 200 and ask("longitude=~{east}").status() == 200
-  })
-}
-
-test "a step of about 1 km is multiplied as it's written" {
-  with_server(() => {
-    expect declare(along(:latitude, stepped(-10.0, 0.008983153, 2000))).status() == 201
-    expect ask("latitude=-5.5084235").int_at("shape.2") == 1
-    expect ask("latitude=-5.5084235..-5.490457194").int_at("shape.2") == 3
-    expect add_file("three", along(:latitude, stepped(-5.5084235, 0.008983153, 3))).status() == 201
-  })
-}
-
-test "a step of about 1 km is multiplied as it's written, with ten places too" {
-  with_server(() => {
-    expect declare(along(:latitude, stepped(-10.0, 0.0089831528, 2000))).status() == 201
-    expect ask("latitude=-5.5084236").int_at("shape.2") == 1
-  })
-}
-
-test "a step of 0.0833333333 stands for 1/12 degree" {
-  with_server(() => {
-    expect declare(along(:longitude, stepped(-180.0, 0.0833333333, 4320))).status() == 201
-    values = json.decode<List<F64>>(ask("longitude=179..180").json_at("axes.longitude.values"))
-    expect values.size == 13 and values[0] == 179.0 and values[12] == 180.0
   })
 }

@@ -1,7 +1,7 @@
 // Adds times to README.md's example, through the server.
 import json
 import tasks
-import server/scenarios { Reply, anonymous, power_loss, start }
+import server/scenarios { anonymous, power_loss, start }
 import ./scenes {
   Sketch, add_file, ask, bytes_of, daily, declare, has_added, is_refused, one_day, staff, store,
   with_example,

@@ -1,5 +1,10 @@
+// Where the points of an axis are, when it's described by a start, a step and a count.
+import json
 import random
-import ./axes { degree, meter }
+import server/scenarios
+import ./axes { Axis, Coordinate, degree, meter }
+import ./descriptions { AxesJson, AxisJson }
+import ./scenes { add_file, along, ask, declare, stepped, with_server }
 
 fn longitudes(given: AxisJson<F64>) -> List<Coordinate> {
   AxesJson {
@@ -85,4 +90,28 @@ test "an axis ends where its step's digits put it, unless they stand for thousan
 
     expect 100 * (under * found[count - 1] - over * (count - 1) * scale).abs() <= 51 * under
   }
+}
+
+test "a step of about 1 km is multiplied as it's written" with scenarios {
+  with_server(() => {
+    expect declare(along(:latitude, stepped(-10.0, 0.008983153, 2000))).status() == 201
+    expect ask("latitude=-5.5084235").int_at("shape.2") == 1
+    expect ask("latitude=-5.5084235..-5.490457194").int_at("shape.2") == 3
+    expect add_file("three", along(:latitude, stepped(-5.5084235, 0.008983153, 3))).status() == 201
+  })
+}
+
+test "a step of about 1 km is multiplied as it's written, with ten places too" with scenarios {
+  with_server(() => {
+    expect declare(along(:latitude, stepped(-10.0, 0.0089831528, 2000))).status() == 201
+    expect ask("latitude=-5.5084236").int_at("shape.2") == 1
+  })
+}
+
+test "a step of 0.0833333333 stands for 1/12 degree" with scenarios {
+  with_server(() => {
+    expect declare(along(:longitude, stepped(-180.0, 0.0833333333, 4320))).status() == 201
+    values = json.decode<List<F64>>(ask("longitude=179..180").json_at("axes.longitude.values"))
+    expect values.size == 13 and values[0] == 179.0 and values[12] == 180.0
+  })
 }
