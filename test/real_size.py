@@ -83,17 +83,23 @@ def counter(server, file, name):
         return next(int(line.split()[1]) for line in lines if line.startswith(name))
 
 
+def measure_download(server, url, expected, status=200, headers={}):
+    """Checks a download's bytes, and returns how many bytes the server read for it, in how many reads.
+    Reads that miss the page cache can be counted more than once, so this measures a second download."""
+    counts = lambda: [counter(server, "io", name) for name in ("rchar", "syscr")]
+    for _ in range(2):
+        before = counts()
+        assert call("GET", url, status, headers=headers).read() == expected
+    return [now - was for now, was in zip(counts(), before)]
+
+
 def check_bay(server, longitudes):
     bay = describe(f"longitude={longitudes}&latitude=-20..-15")
     assert bay["shape"] == [3, DEPTHS, 61, 61]
     times, depths, rows, columns = (bay["axes"][axis]["values"] for axis in bay["order"])
     expected = [expected_cell(t, d, y, x) for t in times for d in depths for y in rows for x in columns]
 
-    # Reads that miss the page cache can be counted more than once, so measure a second download.
-    for _ in range(2):
-        before = counter(server, "io", "rchar")
-        assert call("GET", bay["url"], 200).read() == array("I", expected).tobytes()
-    read = counter(server, "io", "rchar") - before
+    read, _ = measure_download(server, bay["url"], array("I", expected).tobytes())
     stored = bay["size"] * 2 // 3
     print(f"a bay with {stored} stored bytes took {read} bytes of reading")
     assert read <= stored + 4096  # The request counts too.
@@ -115,11 +121,7 @@ def check_merged_reads(server):
     assert strip["shape"] == [1, 50, 256, 61]
     expected = array("I", (row * 256 + x for row in range(50 * 256) for x in range(120, 181))).tobytes()
     for first, status, headers in [(0, 200, {}), (100_001, 206, {"range": "bytes=100001-"})]:
-        # As for a bay, measure a second download.
-        for _ in range(2):
-            before = counter(server, "io", "syscr")
-            assert call("GET", strip["url"], status, headers=headers).read() == expected[first:]
-        reads = counter(server, "io", "syscr") - before
+        _, reads = measure_download(server, strip["url"], expected[first:], status, headers)
         print(f"12,800 nearby pieces, from byte {first}, took {reads} reads")
         assert reads <= 100
 
@@ -137,11 +139,7 @@ def check_sampling(server):
     assert world["axes"]["longitude"]["values"] == list(range(-180, 180))
     expected = array("I", (12 * (y * COLUMNS + x) for y in range(171) for x in range(360))).tobytes()
 
-    # As for a bay, measure a second download.
-    for _ in range(2):
-        before = [counter(server, "io", name) for name in ("rchar", "syscr")]
-        assert call("GET", world["url"], 200).read() == expected
-    read, reads = (counter(server, "io", name) - was for name, was in zip(("rchar", "syscr"), before))
+    read, reads = measure_download(server, world["url"], expected)
     print(f"a map at whole degrees took {read} bytes in {reads} reads")
     assert read <= 3_000_000 and reads <= 400
 
