@@ -129,6 +129,16 @@ test "times can't be added past the limit on a grid's bytes" {
   })
 }
 
+test "a link to added times says in its id where they end" {
+  with_example(() => {
+    expect has_added(declare(daily(730)), 365)
+    slice = ask("{mooring}&stride=time:365")
+    expect slice.text_at("url").cut('?').0
+      == "/datasets/sea/slice/1-926f3845caaa4ed30d229be024ac8a38-366"
+    expect bytes_of(slice) == "a0.."
+  })
+}
+
 test "a link to added times keeps its bytes when more are added" {
   with_example(() => {
     add_second_year()

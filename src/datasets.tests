@@ -30,6 +30,27 @@ test "a name that would need escaping is refused" {
   })
 }
 
+test "a name has up to 200 characters, and doesn't begin with a dot" {
+  cases: List<(Text, Int)> = [
+    ("v1.2_x-y", 201),
+    ("a".repeat(200), 201),
+    (".sea", 404),
+    ("a".repeat(201), 404),
+  ]
+  with_server(
+    () => for (name, status) in cases {
+      expect staff().put("/datasets/{name}", Sketch {}.grid()).status() == status
+    }
+  )
+}
+
+test "a cell has up to 256 bytes" {
+  with_server(() => {
+    expect scenes.declare(Sketch { cell: scenes.cell_of(256) }).status() == 201
+    expect scenes.is_invalid(scenes.declare(Sketch { cell: scenes.cell_of(257) }), "cell.size")
+  })
+}
+
 test "a grid that makes no sense is refused, with the field at fault" {
   fine = `{"start":0,"step":0.00001,"count":1000000}`
   cases = [

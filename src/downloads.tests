@@ -116,6 +116,13 @@ test "every range of a slice is that range of the full download" {
   })
 }
 
+test "a request for several ranges at once gets the whole slice" {
+  scenes.with_example(() => {
+    whole = get_range(link("longitude=80..-100&depth=0..1&time=2026-01-01"), "0-1,4-5")
+    expect whole.status() == 200 and whole.body == "....b1b2a1a2"
+  })
+}
+
 test "a download follows HTTP's conditions" {
   with_files(() => {
     url = link(pacific)
@@ -159,6 +166,17 @@ test "a link that has been altered is refused" {
     expect anonymous().get(url.replace("-30..10", "0..30")).status() == 410
     expect anonymous().get(url.replace("latitude,longitude", "longitude,latitude")).status() == 410
     expect anonymous().get("/datasets/sea/slice/nonsense").status() == 404
+  })
+}
+
+test "an id that has been altered gets 410, or 404 if it doesn't begin with a number" {
+  scenes.with_example(() => {
+    url = link("longitude=80..-100&depth=0..1&time=2026-01-01")
+    for (part, altered) in [("?", "-365?"), ("/1-", "/2-"), ("/1-", "/01-")] {
+      expect is_refused(anonymous().get(url.replace(part, altered)), 410, "slice_gone")
+    }
+
+    expect anonymous().get(url.replace("/1-", "/x-")).status() == 404
   })
 }
 

@@ -4,7 +4,7 @@ import json
 import random { Rng }
 import system { Disk }
 import server/scenarios { TestClient, anonymous }
-import ./scenes { Sketch, link, stepped, with_file }
+import ./scenes { Sketch, cell_of, link, stepped, with_file }
 
 with scenarios
 
@@ -22,10 +22,6 @@ fn download(client: TestClient, query: Str) -> (List<u8>, List<Stretch>) {
   })
 
   (bytes, fetched)
-}
-
-fn cell_of(size: Int) -> Text {
-  json.object().put("size", size).put("format", "any").put("fill", "00".repeat(size)).finish()
 }
 
 fn with_rows(rows: Int, columns: Int, cell_size: Int, scene: fn()) {

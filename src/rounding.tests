@@ -1,9 +1,9 @@
 // Writes the same coordinates in different ways, through the server.
 import random
-import server/scenarios
+import server/scenarios { anonymous }
 import ./axes { Axis }
 import ./scenes {
-  Sketch, add_file, along, ask, bytes_of, declare, listed, staff, stepped, store, with_file,
+  Sketch, add_file, along, ask, bytes_of, declare, link, listed, staff, stepped, store, with_file,
   with_server,
 }
 
@@ -133,5 +133,23 @@ test "a meridian that's halfway between two units is still one meridian" {
     _ = staff().delete("/datasets/sea")
     expect declare(along(:longitude, listed([west]))).status() == 201
     expect ask("longitude=~{west}").status() == 200 and ask("longitude=~{east}").status() == 200
+  })
+}
+
+test "a link has a halfway number as it was written, unless that would round to the wrong unit" {
+  with_server(() => {
+    expect declare(along(:latitude, listed([-0.02197265625, 0.02197265625]))).status() == 201
+    expect scenes.values(anonymous().get("/datasets/sea"), "latitude")
+      == "[-0.02197265611111111,0.02197265638888889]"
+
+    cases = [
+      ("0.02197265625", "0.02197265625"),
+      ("~-0.02197265625", "~-0.02197265611111111"),
+      ("-0.02197265625..0.06591796875", "-0.02197265611111111..0.06591796861111111"),
+    ]
+
+    for (asked, linked) in cases {
+      expect link("latitude={asked}").contains("?latitude={linked}&")
+    }
   })
 }

@@ -61,6 +61,10 @@ pub fn along(axis: Axis, points: Str) -> Sketch {
   }
 }
 
+pub fn cell_of(size: Int) -> Text {
+  json.object().put("size", size).put("format", "any").put("fill", "00".repeat(size)).finish()
+}
+
 pub fn listed(values: [F64]) -> Text { json.object().put("values", values).finish() }
 
 pub fn stepped(start: F64, step: F64, count: Int) -> Text {

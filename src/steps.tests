@@ -1,10 +1,10 @@
 // Where the points of an axis are, when it's described by a start, a step and a count.
 import json
 import random
-import server/scenarios
+import server/scenarios { anonymous }
 import ./axes { Axis, Coordinate, degree, meter }
 import ./descriptions { AxesJson, AxisJson }
-import ./scenes { add_file, along, ask, declare, stepped, with_server }
+import ./scenes { Sketch, add_file, along, ask, declare, is_invalid, stepped, with_server }
 
 fn longitudes(given: AxisJson<F64>) -> List<Coordinate> {
   AxesJson {
@@ -113,5 +113,27 @@ test "a step of 0.0833333333 stands for 1/12 degree" with scenarios {
     expect declare(along(:longitude, stepped(-180.0, 0.0833333333, 4320))).status() == 201
     values = json.decode<List<F64>>(ask("longitude=179..180").json_at("axes.longitude.values"))
     expect values.size == 13 and values[0] == 179.0 and values[12] == 180.0
+  })
+}
+
+test "a step in time is rounded before it's multiplied, and a step in depth after" with scenarios {
+  thirds = Sketch {
+    ..along(:depth, stepped(0.0, 0.3333333, 4)),
+    time: `{"start":"2026-01-01T00:00:00Z","step":0.3333333,"count":4}`,
+  }
+
+  with_server(() => {
+    expect declare(thirds).status() == 201
+    shown = anonymous().get("/datasets/sea")
+    expect json.decode<List<Text>>(scenes.values(shown, "time"))
+      == ["00", "00.333333", "00.666666", "00.999999"].map(at => "2026-01-01T00:00:{at}Z")
+    expect scenes.values(shown, "depth") == "[0,0.333333,0.666667,1]"
+  })
+}
+
+test "too large a step in time is refused, even if it's never taken" with scenarios {
+  time = `{"start":"2026-01-01T00:00:00Z","step":1e300,"count":1}`
+  with_server(() => {
+    expect is_invalid(declare(Sketch { ..along(:depth, scenes.listed([0.0])), time }), "axes.time")
   })
 }

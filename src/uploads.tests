@@ -2,7 +2,7 @@ import codec
 import sha256
 import tasks
 import server/scenarios { anonymous, count_files_containing, kill, power_loss, start, wait }
-import ./scenes { Sketch, add_file, is_refused, put_bytes, staff, with_sea }
+import ./scenes { Sketch, add_file, ask, bytes_of, is_refused, put_bytes, staff, with_sea }
 
 with scenarios
 
@@ -203,5 +203,22 @@ test "a removal that's retried with its idempotency key spares a later file" {
     _ = put_bytes("all", second)
     expect retrying.delete("/datasets/sea/files/all").status() == 204
     expect is_listed_with(second) and count_files_containing(second) == 1
+  })
+}
+
+test "an upload ignores its idempotency key, and writes ignore their conditions" {
+  path = "/datasets/sea/files/jan-02"
+  scenes.with_example(() => {
+    expect add_file("jan-02", scenes.one_day("2026-01-02")).status() == 201
+    keyed = staff().with_header("idempotency-key", "upload-the-second-day")
+    expect keyed.call_with_bytes("PUT", "{path}/data", "c0c1c2c3d0d1d2d3").status() == 200
+
+    if_absent = keyed.with_header("if-none-match", "*")
+    expect if_absent.call_with_bytes("PUT", "{path}/data", "e0e1e2e3f0f1f2f3").status() == 200
+    expect bytes_of(ask("time=2026-01-02&depth=0.5&latitude=30&longitude=0")) == "e0"
+    expect arrays() == ["a0a1a2a3b0b1b2b3", "e0e1e2e3f0f1f2f3"]
+
+    expect staff().with_header("if-match", `"other"`).delete(path).status() == 204
+    expect arrays() == ["a0a1a2a3b0b1b2b3"]
   })
 }
