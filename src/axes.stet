@@ -50,54 +50,3 @@ pub fn Axis.allows(self, coordinate: Int) -> Bool {
     :longitude => -2 * full_turn <= coordinate <= 2 * full_turn
   }
 }
-
-// How many units make one of what people measure this axis in.
-table Axis.scale(self) -> Int {
-  :time                   => second
-  :depth                  => meter
-  :latitude or :longitude => degree
-}
-
-// Converts seconds, meters or degrees to the nearest whole unit. Links are read by this, so it can
-// never change.
-pub fn Axis.to_units(self, number: F64) -> Coordinate? {
-  Coordinate.of(try (number * F64(@scale())).round().to_int())
-}
-
-// In units. It's several times what a float can be off by at 720 degrees.
-const float_error = 0.01
-
-// The units that a number may stand for: the nearest, or the higher in a tie, and then another.
-// They differ only if the number is halfway between them, as the centers of 8,192 cells round the
-// globe are. Its last digits then depend on how it was worked out, so a grid's points have to
-// decide.
-pub fn Axis.readings(self, number: F64) -> [Coordinate; 2]? {
-  scale = F64(@scale())
-  whole = (number * scale).floor()
-  below = try whole.to_int(-(1 << 60), (1 << 60) - 1)
-  past_halfway = number - (whole + 0.5) / scale
-  (nearest, next) = if past_halfway < 0.0 { (below, below + 1) } else { (below + 1, below) }
-  [nearest, if past_halfway.abs() * scale < float_error { next } else { nearest }]
-}
-
-pub fn Axis.to_number(self, coordinate: Coordinate) -> F64 { F64(coordinate) / F64(@scale()) }
-
-// A step in degrees stands for itself, unless it has ten places or more and, as far as its digits
-// go, is a whole number of thousandths of an arcsecond. So 0.0833333333 stands for 1/12.
-pub fn meant_degrees(step: F64) -> F64 {
-  var places = 0
-  while places <= 15 and step.to_fixed(places).to_float() != step { places += 1 }
-  if places < 10 { return step }
-
-  // A longer one was worked out in floats, as from two longitudes, and is noise past 13 places.
-  last_place = (0.1).powi(if places <= 15 { places } else { 13 })
-  whole = (step * 3_600_000.0).round() / 3_600_000.0
-
-  // Cutting such a number short changes it by at most 8/9 of its last place, and never by a whole
-  // one.
-  if (step - whole).abs() < 0.95 * last_place { whole } else { step }
-}
-
-expect Axis.longitude.to_units(0.08333333333333333) == degree / 12
-expect Axis.longitude.to_number(degree / 10) == 0.1
-expect Axis.depth.to_units(1e300) is none

@@ -6,6 +6,7 @@ import time
 import ./axes { Axis, Coordinate, PerAxis, per_axis }
 import ./grids { Cell, Fill, Format, Grid, PointCount, Points, max_points }
 import ./layouts { Array, Layout, Order }
+import ./numbers
 
 // `fill` is the bytes of a missing cell, in hex.
 pub data CellJson is Json { size: Int, format: Format, fill: Text }
@@ -48,8 +49,8 @@ pub fn CellJson.to_cell(self) -> Cell {
   Cell { format: @format, fill }
 }
 
-// Returns the coordinates along one axis, in the order that they were given. A number that has two
-// readings is taken for the `known` grid's point.
+// Returns the coordinates along one axis, in the order that they were given. `known` is the
+// dataset's grid, if it has one yet, which decides a number that's halfway between two units.
 pub fn AxesJson.coordinates(self, axis: Axis, known: Frozen<Grid>? = none) -> List<Coordinate> {
   match axis {
     :time => expand(axis, @time, stamp => stamp.moment().micros())
@@ -64,20 +65,14 @@ fn expand_numbers(axis: Axis, given: AxisJson<F64>, known: Frozen<Grid>?) -> Lis
   // rounded, its error would grow with each point.
   if given
       is AxisJson { values: none, start: some(start), step: some(written), count: some(count) } {
-    step = if axis == :depth { written } else { axes.meant_degrees(written) }
+    step = if axis == :depth { written } else { numbers.meant_degrees(written) }
     return List.filled_by(
       count,
-      i => checked(axis, read_number(axis, start + F64(i) * step, known)),
+      i => checked(axis, numbers.described(axis, start + F64(i) * step, known)),
     )
   }
 
-  expand(axis, given, number => read_number(axis, number, known))
-}
-
-fn read_number(axis: Axis, number: F64, known: Frozen<Grid>?) -> Coordinate? {
-  [nearest, other] = try axis.readings(number)
-  if nearest == other { return nearest }
-  known?.first_point(axis, [nearest, other]) else nearest
+  expand(axis, given, number => numbers.described(axis, number, known))
 }
 
 fn expand<T>(axis: Axis, given: AxisJson<T>, to_units: fn(T) -> Int?) -> List<Coordinate> {
@@ -91,7 +86,7 @@ fn expand<T>(axis: Axis, given: AxisJson<T>, to_units: fn(T) -> Int?) -> List<Co
     }
     AxisJson { values: none, start: some(start), step: some(step), count: some(count) } => {
       first = checked(axis, to_units(start))
-      stride = axis.to_units(step) else fail invalid_axis(axis, "has too large a step")
+      stride = numbers.rounded(axis, step) else fail invalid_axis(axis, "has too large a step")
       List.filled_by(count, i => checked(axis, stride.checked_mul(i)?.checked_add(first)))
     }
     else => fail invalid_axis(axis, "must have either values, or start, step and count")
@@ -143,7 +138,7 @@ pub fn of_axes(coordinates: fn(Axis) -> List<Coordinate>) -> AxesJson {
 }
 
 fn of_numbers(axis: Axis, coordinates: [Coordinate]) -> AxisJson<F64> {
-  AxisJson { values: coordinates.map(coordinate => axis.to_number(coordinate)) }
+  AxisJson { values: coordinates.map(coordinate => numbers.of_coordinate(axis, coordinate)) }
 }
 
 fn timestamp(micros: Coordinate) -> time.Timestamp {

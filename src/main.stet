@@ -1,6 +1,6 @@
 // An HTTP store of gridded files, which serves slices of them. NOTES.md has its rules.
 //
-// - Geometry, with no input or output: axes, grids, arcs, layouts and selection.
+// - Geometry, with no input or output: axes, grids, numbers, arcs, layouts and selection.
 // - From a query to bytes: queries, then slices, then assembly, which plans with reads.
 // - Proofs: offsets says what a byte's offset means, and the longer lemmas are in proofs/.
 // - Storage: state has the tables, and vault has the arrays on disk.

@@ -7,6 +7,7 @@ import ./axes { Axis, Coordinate, PerAxis, per_axis }
 import ./descriptions { invalid }
 import ./grids { Grid }
 import ./layouts { Order }
+import ./numbers
 import ./selection { Choice, Range }
 
 // An axis that's left out is taken whole. `order` is the storage order of the slice, and `stride`
@@ -43,8 +44,8 @@ fn Query.along(self, axis: Axis) -> Text? {
   PerAxis { time: @time, depth: @depth, latitude: @latitude, longitude: @longitude }.along(axis)
 }
 
-// Returns the query for a new slice and its link. A number that has two readings is replaced, if it
-// would be rounded to the wrong one. So a link is always read in the same way, however old it is.
+// Returns the query for a new slice and its link. A link's numbers are just rounded, so one that's
+// halfway between two units is written anew if that would give the wrong one.
 pub fn Query.settled(self, grid: Grid) -> Query {
   Query {
     ..self,
@@ -59,12 +60,11 @@ fn settle(axis: Axis, grid: Grid, text: Str) -> Text {
   text.split_text("..").map(end => settle_number(axis, grid, end)).join("..")
 }
 
-// If neither reading is a point, the lower one is taken, since that's where a tie goes for ~.
 fn settle_number(axis: Axis, grid: Grid, text: Str) -> Text {
   number = text.to_float() else return text
-  readings = axis.readings(number) else return text
-  meant = grid.first_point(axis, readings) else min(readings[0], readings[1])
-  if axis.to_units(number) == meant { text } else { "{axis.to_number(meant)}" }
+  meant = numbers.asked(axis, number, grid) else return text
+  if numbers.rounded(axis, number) == meant { return text }
+  "{numbers.of_coordinate(axis, meant)}"
 }
 
 pub fn Query.encoded(self) -> Text {
@@ -136,7 +136,10 @@ fn parse_range(axis: Axis, text: Str) -> Range {
 fn parse_value(axis: Axis, text: Str) -> Range {
   if axis == :time { return parse_time(text) }
   number = text.to_float() else fail invalid(axis.name, "must be a number, or two with .. between")
-  if axis.to_units(number) is some(at) and axis.allows(at) { return Range { from: at, to: at } }
+  if numbers.rounded(axis, number) is some(at) and axis.allows(at) {
+    return Range { from: at, to: at }
+  }
+
   fail invalid(axis.name, "is out of range")
 }
 

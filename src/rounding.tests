@@ -2,6 +2,7 @@
 import random
 import server/scenarios { anonymous }
 import ./axes { Axis }
+import ./numbers
 import ./scenes {
   Sketch, add_file, along, ask, bytes_of, declare, link, listed, staff, stepped, store, with_file,
   with_server,
@@ -103,7 +104,7 @@ test "a coordinate names the same point by steps, listed, asked for, or a turn a
     }
 
     // A number that's over a unit away is another point.
-    beside = even.point(1) + [-1.1, 1.1][declared % 2] * axis.to_number(1)
+    beside = even.point(1) + [-1.1, 1.1][declared % 2] * numbers.of_coordinate(axis, 1)
     expect ask("{axis.name}={beside}").status() == 422
     expect scenes.is_refused(
       add_file("off", along(axis, listed([beside]))),

@@ -4,6 +4,7 @@ import random
 import server/scenarios { anonymous }
 import ./axes { Axis, Coordinate, degree, meter }
 import ./descriptions { AxesJson, AxisJson }
+import ./numbers
 import ./scenes { Sketch, add_file, along, ask, declare, is_invalid, stepped, with_server }
 
 fn longitudes(given: AxisJson<F64>) -> List<Coordinate> {
@@ -47,10 +48,10 @@ test "a step that's cut to ten places or more, or has a float's noise, stands fo
 }
 
 // These are one in their last place from 0.01, which no way of cutting that short would give.
-expect axes.meant_degrees(0.0100000001) == 0.0100000001
-expect axes.meant_degrees(-0.0099999999) == -0.0099999999
-expect axes.meant_degrees(-0.0833333333) == -1.0 / 12.0
-expect axes.meant_degrees(0.083333333) == 0.083333333
+expect numbers.meant_degrees(0.0100000001) == 0.0100000001
+expect numbers.meant_degrees(-0.0099999999) == -0.0099999999
+expect numbers.meant_degrees(-0.0833333333) == -1.0 / 12.0
+expect numbers.meant_degrees(0.083333333) == 0.083333333
 
 // What a step of `digits` / 10^`places` means by README.md, as a fraction of a meter or a degree.
 fn meaning(axis: Axis, digits: i128, places: Int) -> (i128, i128) {
