@@ -44,6 +44,20 @@ fn Query.along(self, axis: Axis) -> Text? {
   PerAxis { time: @time, depth: @depth, latitude: @latitude, longitude: @longitude }.along(axis)
 }
 
+// An axis's field, taken apart into the values that are still to be read.
+type Form = single(Str) | range(Str, Str) | near(Str)
+
+// Returns none if the text has a ~ that isn't before a single value.
+fn form_of(text: Str) -> Form? {
+  (from, to) = text.cut_text("..")
+  if not text.has('~') {
+    return if to is some(end) { :range(from, end) } else { :single(text) }
+  }
+
+  value = try text.strip_prefix("~")
+  if value.is_empty() or to is not none { none } else { :near(value) }
+}
+
 // Returns the query for a new slice and its link. A link's numbers are just rounded, so one that's
 // halfway between two units is written anew if that would give the wrong one.
 pub fn Query.settled(self, grid: Grid) -> Query {
@@ -55,9 +69,14 @@ pub fn Query.settled(self, grid: Grid) -> Query {
   }
 }
 
+// What can't be read stays as it is, for `choices` to refuse.
 fn settle(axis: Axis, grid: Grid, text: Str) -> Text {
-  if text.strip_prefix("~") is some(value) { return "~{settle_number(axis, grid, value)}" }
-  text.split_text("..").map(end => settle_number(axis, grid, end)).join("..")
+  match form_of(text) {
+    some(:single(value)) => settle_number(axis, grid, value)
+    some(:range(from, to)) => "{settle_number(axis, grid, from)}..{settle_number(axis, grid, to)}"
+    some(:near(value)) => "~{settle_number(axis, grid, value)}"
+    none => text
+  }
 }
 
 fn settle_number(axis: Axis, grid: Grid, text: Str) -> Text {
@@ -111,20 +130,20 @@ fn parse_stride(pair: Str) -> (Axis, Stride)? {
 }
 
 fn parse_choice(axis: Axis, text: Str) -> Choice {
-  if not text.has('~') { return :within(parse_range(axis, text)) }
-  if text.strip_prefix("~") is some(value) and not value.is_empty() and not value.contains("..") {
-    // The middle of a date is its noon.
-    Range { from, to } = parse_value(axis, value)
-    return :near(from + (to + 1 - from) / 2)
+  match form_of(text) {
+    some(:single(value)) => :within(parse_value(axis, value))
+    some(:range(from, to)) => :within(parse_range(axis, from, to))
+    some(:near(value)) => {
+      // The middle of a date is its noon.
+      Range { from, to } = parse_value(axis, value)
+      :near(from + (to + 1 - from) / 2)
+    }
+    none => fail invalid(axis.name, "can have ~ only before a single value")
   }
-
-  fail invalid(axis.name, "can have ~ only before a single value")
 }
 
-// Reads FROM..TO, or one value that stands for both.
-fn parse_range(axis: Axis, text: Str) -> Range {
-  (from, to) = text.cut_text("..")
-  range = Range { from: parse_value(axis, from).from, to: parse_value(axis, to else from).to }
+fn parse_range(axis: Axis, from: Str, to: Str) -> Range {
+  range = Range { from: parse_value(axis, from).from, to: parse_value(axis, to).to }
   if axis != :longitude and range.from > range.to {
     fail invalid(axis.name, "must have its lower end first")
   }
@@ -156,6 +175,6 @@ fn parse_time(text: Str) -> Range {
 
 expect parse_choice(:time, "~1970-01-01") == :near(43_200 * axes.second)
 expect parse_choice(:depth, "~-.0000006") == :near(-1)
-expect parse_range(:depth, "-.5..1e1") == Range { from: -500_000, to: 10_000_000 }
-expect parse_range(:time, "1970-01-01") == Range { from: 0, to: 86_400 * axes.second - 1 }
-expect parse_range(:time, "1970-01-01T01:00:00+01:00") == Range { from: 0, to: 0 }
+expect parse_choice(:depth, "-.5..1e1") == :within(Range { from: -500_000, to: 10_000_000 })
+expect parse_choice(:time, "1970-01-01") == :within(Range { from: 0, to: 86_400 * axes.second - 1 })
+expect parse_choice(:time, "1970-01-01T01:00:00+01:00") == :within(Range { from: 0, to: 0 })
