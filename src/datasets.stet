@@ -4,6 +4,7 @@ import json { Json }
 import server/http { Anyone, Request, Response, Staff }
 import server/verbs { Verbs }
 import ./descriptions { GridJson }
+import ./grids { Grid }
 import ./state { Name, database }
 
 // These leave room for a description that lists every value of the longest axes.
@@ -16,10 +17,15 @@ pub fn add_routes(edit router: http.Router<Text>) {
   router.read("GET /datasets/:dataset", show)
 }
 
+// The grid that a description's numbers are read against. It's fetched before the write, since
+// reading a million points there would hold up every other writer. Adding times doesn't change how
+// a number is read, and the write still compares the result with the grid that it finds.
+pub fn known_grid(dataset: Str) -> Frozen<Grid>? { database.state().datasets.get(dataset) }
+
 data AddedJson is Json { added: Int }
 
 fn declare(caller: Staff<Text>, request: Request, dataset: Name, given: GridJson) -> Response {
-  known = database.state().datasets.get(dataset)
+  known = known_grid(dataset)
   grid = request.compute(() => Frozen.of(given.to_grid(known)))
   database.write(request, caller, (state, _) => {
     if state.datasets.get(dataset) is some(declared) {

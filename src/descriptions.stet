@@ -53,43 +53,54 @@ pub fn CellJson.to_cell(self) -> Cell {
 // dataset's grid, if it has one yet, which decides a number that's halfway between two units.
 pub fn AxesJson.coordinates(self, axis: Axis, known: Frozen<Grid>? = none) -> List<Coordinate> {
   match axis {
-    :time => expand(axis, @time, stamp => stamp.moment().micros())
+    :time => expand_times(@time)
     :depth => expand_numbers(axis, @depth, known)
     :latitude => expand_numbers(axis, @latitude, known)
     :longitude => expand_numbers(axis, @longitude, known)
   }
 }
 
-fn expand_numbers(axis: Axis, given: AxisJson<F64>, known: Frozen<Grid>?) -> List<Coordinate> {
-  // Each point is rounded as it would be in a list. If a step such as 1/112 of a degree were
-  // rounded, its error would grow with each point.
-  if given
-      is AxisJson { values: none, start: some(start), step: some(written), count: some(count) } {
-    step = if axis == :depth { written } else { numbers.meant_degrees(written) }
-    return List.filled_by(
-      count,
-      i => checked(axis, numbers.described(axis, start + F64(i) * step, known)),
-    )
-  }
+// The two ways to give an axis: its values, or its start, step and count.
+type Form<T> = listed([T]) | stepped(T, F64, PointCount)
 
-  expand(axis, given, number => numbers.described(axis, number, known))
-}
-
-fn expand<T>(axis: Axis, given: AxisJson<T>, to_units: fn(T) -> Int?) -> List<Coordinate> {
+fn form_of<T: Copy>(axis: Axis, given: AxisJson<T>) -> Form<T> {
   match given {
     AxisJson { values: some(values), start: none, step: none, count: none } => {
       if not (1 <= values.size <= max_points) {
         fail invalid_axis(axis, "must have 1 to {max_points} values")
       }
 
-      values.map(value => checked(axis, to_units(value)))
+      :listed(values)
     }
-    AxisJson { values: none, start: some(start), step: some(step), count: some(count) } => {
-      first = checked(axis, to_units(start))
-      stride = numbers.rounded(axis, step) else fail invalid_axis(axis, "has too large a step")
-      List.filled_by(count, i => checked(axis, stride.checked_mul(i)?.checked_add(first)))
-    }
+    AxisJson { values: none, start: some(start), step: some(step), count: some(count) } =>
+      :stepped(start, step, count)
     else => fail invalid_axis(axis, "must have either values, or start, step and count")
+  }
+}
+
+// A step in time is rounded to a microsecond, and then multiplied.
+fn expand_times(given: AxisJson<time.Timestamp>) -> List<Coordinate> {
+  match form_of(:time, given) {
+    :listed(stamps) => stamps.map(stamp => checked(:time, stamp.moment().micros()))
+    :stepped(start, seconds, count) => {
+      first = checked(:time, start.moment().micros())
+      step = numbers.rounded(:time, seconds) else fail invalid_axis(:time, "has too large a step")
+      List.filled_by(count, i => checked(:time, step.checked_mul(i)?.checked_add(first)))
+    }
+  }
+}
+
+// Here a step is multiplied first, and each point is rounded as it would be in a list. If a step
+// such as 1/112 of a degree were rounded, its error would grow with each point.
+fn expand_numbers(axis: Axis, given: AxisJson<F64>, known: Frozen<Grid>?) -> List<Coordinate> {
+  match form_of(axis, given) {
+    :listed(values) => values.map(number => checked(axis, numbers.described(axis, number, known)))
+    :stepped(start, written, count) => {
+      step = if axis == :depth { written } else { numbers.meant_degrees(written) }
+      List.filled_by(count, i => {
+        checked(axis, numbers.described(axis, start + F64(i) * step, known))
+      })
+    }
   }
 }
 

@@ -30,7 +30,7 @@ fn describe(
   file: Name,
   given: ArrayJson,
 ) -> Response {
-  known = database.state().datasets.get(dataset)
+  known = datasets.known_grid(dataset)
   array = request.compute(() => Frozen.of(given.to_array(known)))
   database.write(request, caller, (state, tx) => {
     layout = place(state.grid(dataset), array)
