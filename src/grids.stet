@@ -48,11 +48,24 @@ pub spec fn Grid.keeps_points_of(self, earlier: Grid) -> Bool {
   }
 }
 
+// Numbers a coordinate as an axis numbers its points. A file or a query may count longitudes from 0
+// where the grid has them from -180, or any other way.
+pub fn renumber(axis: Axis, points: Points, coordinate: Coordinate) -> Int {
+  proved require axis != :longitude or is_under_a_turn(points)
+  claim every point in points { is_same_place(axis, coordinate, point) == (result == point) }
+
+  if axis == :longitude { axes.east_of(points[0], coordinate) } else { coordinate }
+}
+
+pub spec fn is_same_place(axis: Axis, a: Int, b: Int) -> Bool {
+  if axis == :longitude { (a - b).floor_mod(full_turn) == 0 } else { a == b }
+}
+
 // Returns the first of some coordinates that's at one of an axis's points, even a turn away.
 pub fn Grid.first_point(self, axis: Axis, coordinates: [Coordinate]) -> Coordinate? {
   points = @axes.along(axis)
   coordinates.first_where(coordinate => {
-    at = if axis == :longitude { axes.east_of(points[0], coordinate) } else { coordinate }
+    at = renumber(axis, points, coordinate)
     points.get(points.partition_point(point => point < at)) == at
   })
 }

@@ -1,8 +1,8 @@
 // Where a file lies in its dataset's grid, and whether it belongs there at all.
 import server/store
 import ./arcs { Arc, Extent, Window }
-import ./axes { Axis, Coordinate, PerAxis, full_turn, per_axis }
-import ./grids { Cell, Grid, Points }
+import ./axes { Axis, Coordinate, PerAxis, per_axis }
+import ./grids { Cell, Grid, Points, is_same_place, renumber }
 import ./offsets
 
 // How an array is stored, from the axis that changes most slowly to the one that changes fastest.
@@ -64,10 +64,6 @@ spec fn lies_nowhere(axis: Axis, points: [Coordinate], stored: [Coordinate]) -> 
   every extent: Extent { not lies_at(axis, points, stored, extent) }
 }
 
-spec fn is_same_place(axis: Axis, a: Int, b: Int) -> Bool {
-  if axis == :longitude { (a - b).floor_mod(full_turn) == 0 } else { a == b }
-}
-
 fn find_extent(axis: Axis, points: Points, stored: [Coordinate]) -> Extent? {
   proved require axis != :longitude or grids.is_under_a_turn(points)
   claim if result is some(extent) { lies_at(axis, points, stored, extent) }
@@ -108,14 +104,6 @@ fn try_direction(axis: Axis, points: Points, stored: [Coordinate], is_reversed: 
   }
 
   extent
-}
-
-// A file may number its longitudes from 0 where the grid has them from -180, or any other way.
-fn renumber(axis: Axis, points: Points, coordinate: Coordinate) -> Int {
-  proved require axis != :longitude or grids.is_under_a_turn(points)
-  claim every point in points { is_same_place(axis, coordinate, point) == (result == point) }
-
-  if axis == :longitude { axes.east_of(points[0], coordinate) } else { coordinate }
 }
 
 // Whether its cells are the grid's, its indexes count the grid's points, and only its longitudes

@@ -226,7 +226,7 @@ fn eastward(points: Points, range: Range) -> Arc {
   // A whole turn or more has each meridian once.
   span = range.to - range.from
   width = if span >= full_turn { full_turn - 1 } else { span.floor_mod(full_turn) }
-  west = axes.east_of(points[0], range.from)
+  west = grids.renumber(:longitude, points, range.from)
   east = west + width
 
   first = points.partition_point(point => point < west)
@@ -257,7 +257,7 @@ fn nearest(axis: Axis, points: Points, value: Coordinate) -> Int {
   proved require axis != :longitude or grids.is_under_a_turn(points)
   claim is_nearest(axis, points, value, result)
 
-  at = if axis == :longitude { axes.east_of(points[0], value) } else { value }
+  at = grids.renumber(axis, points, value)
   next = points.partition_point(point => point <= at)
 
   // Each point's distance, going west from the value and going east.
