@@ -7,6 +7,7 @@ import sha256
 import ./axes { Axis, per_axis }
 import ./grids { Cell, Grid }
 import ./layouts { Array }
+import ./links
 import ./queries { Query }
 import ./state { Content, File, State }
 
@@ -233,20 +234,20 @@ test "a slice has the stored bytes or the fill for each of its coordinates" (see
 data Link { query: Query, id: Text, values: List<List<Int>>, bytes: List<u8> }
 
 test "a link keeps its points and bytes as times and files are added" (seed: u64) {
-  var rng = random.new(seed), links = List<Link>()
+  var rng = random.new(seed), given = List<Link>()
   var world = any_world(edit rng)
   for round in 0..3 {
     for is_sampled in [false, true] {
       (query, values) = world.any_query(edit rng, is_sampled)
       slice = slices.latest(world.state, "sea", query)
       bytes = places(values, slice.order).flat_map(place => world.bytes_at(place))
-      links.push(Link { query, id: slice.id(), values, bytes })
+      given.push(Link { query, id: links.id_of(world.state, "sea", slice), values, bytes })
     }
 
     world.add_any_times(edit rng)
     world.add_any_file(edit rng, "later{round}", u64(round))
-    for link in links {
-      slice = slices.pinned(world.state, "sea", link.query, link.id)
+    for link in given {
+      slice = links.follow(world.state, "sea", link.query, link.id)
       for axis in Axis.all {
         expect slice.coordinates(axis) == in_units(link.values, axis)
       }
@@ -304,7 +305,9 @@ test "slices that have the same id have the same bytes, even in different stores
     })
 
     bytes = world.download(slice, 0, slice.size(), Tuning {}).0
-    if seen.put(slice.id(), bytes) is some(earlier) { expect earlier == bytes }
+    if seen.put(links.id_of(world.state, "sea", slice), bytes) is some(earlier) {
+      expect earlier == bytes
+    }
   }
 }
 
@@ -327,7 +330,7 @@ test "a stride is part of a slice's id" {
       stride,
     }
 
-    slices.latest(world.state, "sea", query).id()
+    links.id_of(world.state, "sea", slices.latest(world.state, "sea", query))
   })
 
   expect ids[0] != ids[1]

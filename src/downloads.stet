@@ -9,6 +9,7 @@ import server/verbs { Verbs }
 import ./assembly
 import ./axes { Axis }
 import ./descriptions { AxesJson, CellJson }
+import ./links
 import ./queries { Query }
 import ./slices { Slice }
 import ./state { Name, database }
@@ -49,7 +50,7 @@ fn describe(_: Anyone, request: Request, dataset: Name, asked: http.Later<Query>
     query = written.settled(state.grid(dataset))
     slice = slices.latest(state, dataset, query)
     http.json_of(200, SliceJson {
-      url: "/datasets/{dataset}/slice/{slice.id()}?{query.encoded()}",
+      url: links.url_of(state, dataset, query, slice),
       size: slice.size(),
       cell: descriptions.of_cell(slice.grid.cell),
       order: slice.order,
@@ -81,7 +82,7 @@ fn download(
 }
 
 fn look_up(request: Request, dataset: Str, query: Query, id: Str) -> Frozen<Slice> {
-  database.read(request, state => Frozen.of(slices.pinned(state, dataset, query, id)))
+  database.read(request, state => Frozen.of(links.follow(state, dataset, query, id)))
 }
 
 fn send(request: Request, slice: Slice, id: Str, edit out: http.Stream) {

@@ -1,10 +1,7 @@
 // A slice is a box of a dataset's grid, along with the files that have cells in it. Nothing is
 // stored for one: it's worked out from the query at each request.
-import codec
 import error
-import json
-import sha256
-import ./arcs { Extent, Window }
+import ./arcs { Window }
 import ./axes { Axis, Coordinate, PerAxis, per_axis }
 import ./grids { Grid }
 import ./layouts { Order }
@@ -26,7 +23,6 @@ pub type Slice {
   pub readonly box: PerAxis<Window>,
   pub readonly order: Order,
   pub readonly sources: List<Source>,
-  has_added_times: Bool,  // whether it reaches past the times that its dataset was declared with
 } where every source in sources { source.file.layout.is_shaped_for(grid) }
   claim every axis: Axis {
     selection.is_selected(axis, @grid, @choices.along(axis), @box.along(axis).arc)
@@ -39,27 +35,9 @@ pub fn latest(state: State, dataset: Str, query: Query) -> Slice {
   as_of(state, dataset, query, state.last_version, none)
 }
 
-// Returns the slice that had this id. Later uploads and times are left out of it, so its cells are
-// the same as they were. If one of its files has been replaced or removed, it can't be made again.
-pub fn pinned(state: State, dataset: Str, query: Query, id: Str) -> Slice {
-  claim if succeeds { result.id() == id }
-  claim if succeeds {
-    any version: Int { has_sources(state, dataset, result, version) }
-  }
-
-  version = id.cut('-').0.to_int() else fail error.not_found("there's no such slice")
-  time_count = id.split('-').get(2)?.to_int() else state.declared_times.get(dataset)
-  slice = as_of(state, dataset, query, version, time_count)
-  if slice.id() != id {
-    fail error.new(410, "the slice's files have changed, so ask for it again", code: "slice_gone")
-  }
-
-  slice
-}
-
 // Works out a slice from the uploads up to `version`, and from the first `time_count` times, or
 // all.
-fn as_of(state: State, dataset: Str, query: Query, version: Int, time_count: Int?) -> Slice {
+pub fn as_of(state: State, dataset: Str, query: Query, version: Int, time_count: Int?) -> Slice {
   claim if succeeds { state.datasets.row(dataset) == result.grid }
   claim if succeeds { has_sources(state, dataset, result, version) }
   claim if succeeds and time_count is none { result.choices == query.choices(result.grid) }
@@ -101,12 +79,11 @@ fn as_of(state: State, dataset: Str, query: Query, version: Int, time_count: Int
     }
   }
 
-  has_added_times = state.declared_times.get(dataset) is some(count) and box.time.end() > count
-  Slice { grid, choices, box, order, sources, has_added_times }
+  Slice { grid, choices, box, order, sources }
 }
 
 // Its sources are just the dataset's files that had been uploaded by then, and have cells in it.
-spec fn has_sources(state: State, dataset: Str, slice: Slice, version: Int) -> Bool {
+pub spec fn has_sources(state: State, dataset: Str, slice: Slice, version: Int) -> Bool {
   (every source in slice.sources {
     state.files.row((dataset, source.name)) == source.file
       and is_source(source.file, slice.box, version)
@@ -158,31 +135,4 @@ pub fn Slice.coordinates(self, axis: Axis) -> List<Coordinate> {
   }
 
   selection.coordinates(axis, @grid.axes.along(axis), @choices.along(axis), @box.along(axis))
-}
-
-// The version of its newest file, and a hash of all that its bytes and their meaning depend on. If
-// it has added times, the id also says where they end, since the axis may grow again.
-pub fn Slice.id(self) -> Text {
-  var hash = sha256.Sha256.new()
-  hash.add(json.encode((@grid.cell.format, @grid.cell.fill, @sources.size)))
-  for axis in @order {
-    hash.add(json.encode((axis.name, @coordinates(axis))))
-
-    // Links that were given out before there were strides have to keep their ids.
-    stride = @box.along(axis).stride
-    if stride != 1 { hash.add(json.encode(("stride", stride))) }
-  }
-
-  for source in @sources {
-    hash.add(source.content().sha256)
-    for axis in source.file.layout.order {
-      Extent { arc, is_reversed } = source.file.layout.extents.along(axis)
-      window = @box.along(axis).arc
-      hash.add(json.encode((axis.name, arc.first - window.first, arc.count, arc.ring, is_reversed)))
-    }
-  }
-
-  version = @sources.map(source => source.content().version).max() else 0
-  id = "{version}-{codec.hex(hash.digest()[..16])}"
-  if @has_added_times { "{id}-{@box.time.end()}" } else { id }
 }
