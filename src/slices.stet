@@ -1,7 +1,7 @@
 // A slice is a box of a dataset's grid, along with the files that have cells in it. Nothing is
 // stored for one: it's worked out from the query at each request.
 import error
-import ./arcs { Window }
+import ./arcs { Stride, Window }
 import ./axes { Axis, Coordinate, PerAxis, per_axis }
 import ./grids { Grid }
 import ./layouts { Order }
@@ -46,19 +46,42 @@ pub fn as_of(state: State, dataset: Str, query: Query, version: Int, time_count:
   }
 
   grid = state.grid(dataset)
-  var choices = query.choices(grid)
-  if time_count is some(count) and 1 <= count < grid.axes.time.size {
-    choices.time = choices.time.up_to(grid.axes.time[count - 1])
-  }
-
+  choices = without_later_times(query.choices(grid), grid, time_count)
   order = query.storage_order()
-  strides = query.strides()
-  selected = selection.select(grid, choices) catch e {
-    empty = error.new(422, "has none of the dataset's points", code: "empty_slice")
-    fail error.with_field(empty, e.axis.name)
+  box = box_of(grid, choices, query.strides())
+  Slice { grid, choices, box, order, sources: sources_in(state, dataset, box, version) }
+}
+
+// Stops the choice of times at the last of the grid's first `time_count`, if it has more.
+fn without_later_times(choices: PerAxis<Choice>, grid: Grid, time_count: Int?) -> PerAxis<Choice> {
+  if time_count is some(count) and 1 <= count < grid.axes.time.size {
+    return PerAxis { ..choices, time: choices.time.up_to(grid.axes.time[count - 1]) }
   }
 
-  box = per_axis(axis => selected.along(axis).thinned(strides.along(axis)))
+  choices
+}
+
+// The points that are chosen along each axis, thinned by its stride.
+fn box_of(grid: Grid, choices: PerAxis<Choice>, strides: PerAxis<Stride>) -> PerAxis<Window> {
+  claim if succeeds {
+    every axis: Axis {
+      selection.is_selected(axis, grid, choices.along(axis), result.along(axis).arc)
+        and result.along(axis).stride == strides.along(axis)
+    }
+  }
+
+  selected = selection.select(grid, choices) catch e { fail empty_slice(e.axis) }
+  per_axis(axis => selected.along(axis).thinned(strides.along(axis)))
+}
+
+fn empty_slice(axis: Axis) -> error.Error {
+  empty = error.new(422, "has none of the dataset's points", code: "empty_slice")
+  error.with_field(empty, axis.name)
+}
+
+fn sources_in(state: State, dataset: Str, box: PerAxis<Window>, version: Int) -> List<Source> {
+  claim are_sources(state, dataset, result, box, version)
+
   var sources = List<Source>()
   for row in state.files.all().under(dataset) {
     invariant every source in sources {
@@ -79,18 +102,27 @@ pub fn as_of(state: State, dataset: Str, query: Query, version: Int, time_count:
     }
   }
 
-  Slice { grid, choices, box, order, sources }
+  sources
 }
 
 // Its sources are just the dataset's files that had been uploaded by then, and have cells in it.
 pub spec fn has_sources(state: State, dataset: Str, slice: Slice, version: Int) -> Bool {
-  (every source in slice.sources {
-    state.files.row((dataset, source.name)) == source.file
-      and is_source(source.file, slice.box, version)
+  are_sources(state, dataset, slice.sources, slice.box, version)
+}
+
+spec fn are_sources(
+  state: State,
+  dataset: Str,
+  sources: [Source],
+  box: PerAxis<Window>,
+  version: Int,
+) -> Bool {
+  (every source in sources {
+    state.files.row((dataset, source.name)) == source.file and is_source(source.file, box, version)
   })
     and every name: Text {
-      if state.files.row((dataset, name)) is some(file) and is_source(file, slice.box, version) {
-        has_file(slice.sources, name)
+      if state.files.row((dataset, name)) is some(file) and is_source(file, box, version) {
+        has_file(sources, name)
       }
     }
 }
