@@ -70,12 +70,11 @@ fn incompatible(field: Str, reason: error.Sentence) -> error.Error {
 
 fn remove(caller: Staff<Text>, request: Request, dataset: Name, file: Name) -> Response {
   response = database.write(request, caller, (state, _) => {
-    if state.file(dataset, file).content is some(held) { state.loose.put(held.key, :dropped) }
-    state.files.remove((dataset, file))
+    state.remove_file(dataset, file)
     http.empty(204)
   })
 
-  vault.discard_dropped()
+  vault.delete_dropped()
   response
 }
 

@@ -19,10 +19,10 @@ pub data Content { key: Text, sha256: Text, version: Int }
 // `id` tells a file from a later one with the same name. It has no content until it's uploaded.
 pub data File { id: Text, layout: Layout, content: Content? = none }
 
-// Why no file refers to an array: its file has let go of it, or its upload was about to end. Only
-// earlier builds wrote `arriving`, and in a backup it may be on an upload that was then
-// acknowledged.
-pub type Loose = arriving | dropped
+// An array is `dropped` when its file is removed or uploaded again, and is then to be deleted.
+// `arriving` is here only so that older stores open. Earlier builds put it on an upload that was
+// about to end, and so may have been acknowledged. Such an array is kept.
+pub type Mark = arriving | dropped
 
 pub type State {
   // A grid may take megabytes, so requests share it.
@@ -32,11 +32,11 @@ pub type State {
   // By dataset and name. Each slice walks its dataset's rows, which Frozen keeps unpacked.
   pub files: store.Table<(Text, Text), Frozen<File>> = store.Table(),
   pub last_version: Int = 0,
-  // By key. The dropped ones are the only whole arrays that a start deletes.
-  pub loose: store.Table<Text, Loose> = store.Table(),
+  // By an array's key. The dropped ones are the only whole arrays that a start deletes.
+  pub marks: store.Table<Text, Mark> = store.Table(),
 }
 
-pub State is store.Tables
+pub State is store.Tables { marks as "loose" }
 
 pub const database = saved_state.Database<State>.new()
 
@@ -54,7 +54,7 @@ pub fn State.add_times(edit self, dataset: Str, longer: Frozen<Grid>) -> Int {
   claim if fails { identical(self, old self) }
   claim if succeeds { @datasets.row(dataset) == longer }
   claim @datasets.differs_only_at(old @datasets, dataset)
-  claim identical(@files, old @files) and identical(@loose, old @loose)
+  claim identical(@files, old @files) and identical(@marks, old @marks)
 
   grid = @grid(dataset)
   if not longer.lengthens(grid) {
@@ -65,6 +65,26 @@ pub fn State.add_times(edit self, dataset: Str, longer: Frozen<Grid>) -> Int {
   if not @declared_times.has(dataset) { @declared_times.insert(dataset, count) }
   @datasets.put(dataset, longer)
   longer.axes.time.size - count
+}
+
+// Gives a file new content, and returns the file as it now is.
+pub fn State.set_content(edit self, dataset: Str, name: Str, content: Content) -> File {
+  file = @file(dataset, name)
+  stored = File { ..file.value, content }
+  @files.put((dataset, name), Frozen.of(stored))
+  @drop_array(file)
+  @marks.remove(content.key)  // A new key isn't there, but this proves it.
+  stored
+}
+
+pub fn State.remove_file(edit self, dataset: Str, name: Str) {
+  @drop_array(@file(dataset, name))
+  @files.remove((dataset, name))
+}
+
+// Once the change is saved, `vault.delete_dropped` deletes the array.
+fn State.drop_array(edit self, file: File) {
+  if file.content is some(held) { @marks.put(held.key, :dropped) }
 }
 
 // Whether a file other than `name` has any of a layout's cells.
@@ -113,7 +133,7 @@ pub proof fn new_state_is_valid() { claim State {}.is_valid() }
 pub State is saved_state.Stored {
   fn rules(before: State, after: State, edit tx: Tx) {
     // A new table won't compile until it's listed here.
-    State { datasets, declared_times, files, last_version, loose } = after
+    State { datasets, declared_times, files, last_version, marks } = after
 
     only_grows = datasets.all_changes(before.datasets, (_, was, now) => {
       if was is some(earlier) and now is some(grid) { grid.lengthens(earlier) } else { true }
@@ -167,13 +187,13 @@ pub State is saved_state.Stored {
     proved require kept_is_in_order
 
     are_tracked = files.all_changes(before.files, (_, was, now) => {
-      if now?.content is some(content) and loose.has(content.key) { return false }
+      if now?.content is some(content) and marks.has(content.key) { return false }
       held = was?.content else return true
-      now?.content?.key == held.key or loose.has(held.key)
+      now?.content?.key == held.key or marks.has(held.key)
     })
 
     kept_are_tracked =
-      tx.keeps_rule("the array that a file lets go is loose, and its new one isn't", are_tracked)
+      tx.keeps_rule("a file's old array is dropped, and its new one isn't", are_tracked)
     proved require kept_are_tracked
 
     if not tx.skips_proof {

@@ -53,13 +53,13 @@ expect not is_allowed(state => state.files.remove(("sea", "first")))
 
 expect not is_allowed(state => {
   state.files.put(("sea", "first"), uploaded("new-key", "abc", 1))
-  for key in ["key", "new-key"] { state.loose.put(key, :dropped) }
+  for key in ["key", "new-key"] { state.marks.put(key, :dropped) }
 })
 
 fn may_upload(sha256: Str, version: Int, last_version: Int) -> Bool {
   is_allowed(state => {
     state.files.put(("sea", "first"), uploaded("new-key", sha256, version))
-    state.loose.put("key", :dropped)
+    state.marks.put("key", :dropped)
     state.last_version = last_version
   })
 }

@@ -26,11 +26,11 @@ fn upload(caller: Staff<Text>, edit out: http.Stream, request: Request, dataset:
     attach(edit state, dataset, file, described.id, saved)
   }) catch e {
     // If the outcome is unknown, a row may refer to the bytes, so they stay.
-    if e.had_no_effect() { vault.discard(saved.key) }
+    if e.had_no_effect() { vault.delete_unattached(saved.key) }
     fail e
   }
 
-  vault.discard_dropped()
+  vault.delete_dropped()
   out.send(http.json_of(200, files.summary(file, stored)))
 }
 
@@ -49,9 +49,5 @@ fn attach(edit state: State, dataset: Str, name: Str, id: Str, saved: vault.Save
     state.last_version
   }
 
-  stored = File { ..file.value, content: Content { key: saved.key, sha256: saved.sha256, version } }
-  state.files.put((dataset, name), Frozen.of(stored))
-  if file.content is some(held) { state.loose.put(held.key, :dropped) }
-  state.loose.remove(saved.key)  // A new key isn't there, but this proves it.
-  stored
+  state.set_content(dataset, name, Content { key: saved.key, sha256: saved.sha256, version })
 }

@@ -24,7 +24,7 @@ pub fn prepare() {
   io.make_folders(folder())
   _ = file_changes.remove_temps(folder())
   io.sync(folder())
-  discard_dropped()
+  delete_dropped()
 }
 
 // Saves the chunks that `source` returns as a new array. They're durable when this returns, and
@@ -42,7 +42,7 @@ pub fn save(size: Int, source: fn() -> List<u8>? fails error.Error) -> Saved {
 
     if received != size { fail wrong_size(size) }
   }) catch io.Error(e) {
-    discard(key)
+    delete_unattached(key)
     fail e
   }
 
@@ -53,19 +53,23 @@ pub fn wrong_size(expected: Int) -> error.Error {
   error.bad_request("the description calls for {expected} bytes", code: "wrong_size")
 }
 
-// Deletes the arrays that files have let go.
-pub fn discard_dropped() {
-  for (key, why) in database.state().loose.all().to_list() {
-    if why == :dropped { discard(key) }
+// Deletes the dropped arrays, and then their marks. One that fails is tried again the next time.
+pub fn delete_dropped() {
+  for (key, mark) in database.state().marks.all().to_list() {
+    if mark != :dropped { continue }
+    clean_up(() => {
+      io.remove(path(key))
+      database.change(rules.no_caller(), (state, _) => state.marks.remove(key))
+    })
   }
 }
 
-// Deletes an array that no file uses. If that fails for a dropped one, the next start tries again.
-pub fn discard(key: Str) {
-  as_cleanup(() => {
-    io.remove(path(key))
-    database.change(rules.no_caller(), (state, _) => state.loose.remove(key))
-  }) catch e {
+// Deletes the array of an upload that failed, which the store never knew of.
+pub fn delete_unattached(key: Str) { clean_up(() => io.remove(path(key))) }
+
+// It runs even if the request has been canceled, and a failure doesn't change the request's reply.
+fn clean_up<E: Shown>(delete: fn() fails E) {
+  as_cleanup(delete) catch e {
     logging.warn("couldn't remove an unused array", [("reason", "{e}")])
   }
 }

@@ -20,7 +20,7 @@ test "an array that an earlier build's backup lists as arriving is kept" {
   scenes.with_server_on([("data/arrays/0123", "precious")], () => {
     while_stopped(() => scenarios.main_host().run_function(() => {
       with saved_state.Store = database.open() {
-        database.change(rules.no_caller(), (state, _) => state.loose.put("0123", :arriving))
+        database.change(rules.no_caller(), (state, _) => state.marks.put("0123", :arriving))
       }
     }))
 
