@@ -133,71 +133,91 @@ pub proof fn new_state_is_valid() { claim State {}.is_valid() }
 pub State is saved_state.Stored {
   fn rules(before: State, after: State, edit tx: Tx) {
     // A new table won't compile until it's listed here.
-    State { datasets, declared_times, files, last_version, marks } = after
+    State { datasets: _, declared_times: _, files: _, last_version: _, marks: _ } = after
 
-    only_grows = datasets.all_changes(before.datasets, (_, was, now) => {
-      if was is some(earlier) and now is some(grid) { grid.lengthens(earlier) } else { true }
-    })
+    kept_grids =
+      tx.keeps_rule("a dataset's grid only gains later times", grids_only_grow(before, after))
+    proved require kept_grids
 
-    kept_only_grows = tx.keeps_rule("a dataset's grid only gains later times", only_grows)
-    proved require kept_only_grows
+    kept_counts = tx.keeps_rule(
+      "a lengthened dataset keeps the count that it was declared with",
+      declared_times_are_kept(before, after),
+    )
+    proved require kept_counts
 
-    // This is what keeps later times out of an older link.
-    is_recorded = datasets.all_changes(before.datasets, (name, was, now) => {
-      was is none or declared_times.has(name) == (now is not none)
-    })
-      and declared_times.all_changes(before.declared_times, (name, was, now) => {
-        count = now else return not datasets.has(name)
-        was is none and before.datasets.get(name)?.axes.time.size == count
-      })
+    kept_datasets =
+      tx.keeps_rule("a dataset outlasts its files", datasets_outlast_files(before, after))
+    proved require kept_datasets
 
-    kept_is_recorded =
-      tx.keeps_rule("a lengthened dataset keeps the count that it was declared with", is_recorded)
-    proved require kept_is_recorded
+    kept_fit = tx.keeps_rule(
+      "a file fits its dataset's grid, and shares no cell with another",
+      files_fit(before, after),
+    )
+    proved require kept_fit
 
-    no_strays = datasets.all_changes(before.datasets, (name, _, now) => {
-      now is not none or files.count_under(name) == 0
-    })
+    kept_versions = tx.keeps_rule("new bytes get a new version", versions_rise(before, after))
+    proved require kept_versions
 
-    kept_no_strays = tx.keeps_rule("a dataset outlasts its files", no_strays)
-    proved require kept_no_strays
-
-    all_fit = files.all_changes(before.files, ((dataset, name), was, now) => {
-      file = now else return true
-      if was?.layout == file.layout { return true }
-      grid = datasets.get(dataset) else return false
-      file.layout.is_shaped_for(grid) and not after.overlaps_another(dataset, name, file.layout)
-    })
-
-    kept_all_fit =
-      tx.keeps_rule("a file fits its dataset's grid, and shares no cell with another", all_fit)
-    proved require kept_all_fit
-
-    // This is what keeps a later upload out of an older link.
-    is_in_order = before.last_version <= last_version
-      and files.all_changes(before.files, (_, was, now) => {
-        content = now?.content else return true
-        (was?.content is some(held)
-            and held.sha256 == content.sha256
-            and held.version == content.version)
-          or before.last_version < content.version <= last_version
-      })
-
-    kept_is_in_order = tx.keeps_rule("new bytes get a new version", is_in_order)
-    proved require kept_is_in_order
-
-    are_tracked = files.all_changes(before.files, (_, was, now) => {
-      if now?.content is some(content) and marks.has(content.key) { return false }
-      held = was?.content else return true
-      now?.content?.key == held.key or marks.has(held.key)
-    })
-
-    kept_are_tracked =
-      tx.keeps_rule("a file's old array is dropped, and its new one isn't", are_tracked)
-    proved require kept_are_tracked
+    kept_marks = tx.keeps_rule(
+      "a file's old array is dropped, and its new one isn't",
+      old_arrays_are_dropped(before, after),
+    )
+    proved require kept_marks
 
     if not tx.skips_proof {
       proved require if before.is_valid() { after.is_valid() }
     }
   }
+}
+
+fn grids_only_grow(before: State, after: State) -> Bool {
+  after.datasets.all_changes(before.datasets, (_, was, now) => {
+    if was is some(earlier) and now is some(grid) { grid.lengthens(earlier) } else { true }
+  })
+}
+
+// This is what keeps later times out of an older link.
+fn declared_times_are_kept(before: State, after: State) -> Bool {
+  after.datasets.all_changes(before.datasets, (name, was, now) => {
+    was is none or after.declared_times.has(name) == (now is not none)
+  })
+    and after.declared_times.all_changes(before.declared_times, (name, was, now) => {
+      count = now else return not after.datasets.has(name)
+      was is none and before.datasets.get(name)?.axes.time.size == count
+    })
+}
+
+fn datasets_outlast_files(before: State, after: State) -> Bool {
+  after.datasets.all_changes(before.datasets, (name, _, now) => {
+    now is not none or after.files.count_under(name) == 0
+  })
+}
+
+fn files_fit(before: State, after: State) -> Bool {
+  after.files.all_changes(before.files, ((dataset, name), was, now) => {
+    file = now else return true
+    if was?.layout == file.layout { return true }
+    grid = after.datasets.get(dataset) else return false
+    file.layout.is_shaped_for(grid) and not after.overlaps_another(dataset, name, file.layout)
+  })
+}
+
+// This is what keeps a later upload out of an older link.
+fn versions_rise(before: State, after: State) -> Bool {
+  before.last_version <= after.last_version
+    and after.files.all_changes(before.files, (_, was, now) => {
+      content = now?.content else return true
+      (was?.content is some(held)
+          and held.sha256 == content.sha256
+          and held.version == content.version)
+        or before.last_version < content.version <= after.last_version
+    })
+}
+
+fn old_arrays_are_dropped(before: State, after: State) -> Bool {
+  after.files.all_changes(before.files, (_, was, now) => {
+    if now?.content is some(content) and after.marks.has(content.key) { return false }
+    held = was?.content else return true
+    now?.content?.key == held.key or after.marks.get(held.key) == :dropped
+  })
 }

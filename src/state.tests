@@ -56,6 +56,11 @@ expect not is_allowed(state => {
   for key in ["key", "new-key"] { state.marks.put(key, :dropped) }
 })
 
+expect not is_allowed(state => {
+  state.files.remove(("sea", "first"))
+  state.marks.put("key", :arriving)
+})
+
 fn may_upload(sha256: Str, version: Int, last_version: Int) -> Bool {
   is_allowed(state => {
     state.files.put(("sea", "first"), uploaded("new-key", sha256, version))
