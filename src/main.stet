@@ -3,7 +3,8 @@
 // - Geometry, with no input or output: axes, grids, numbers, arcs, layouts and selection.
 // - From a query to bytes: queries, then slices, then assembly, which plans with reads.
 // - Links: links writes a slice's link, and works the slice out again from it.
-// - Proofs: offsets says what a byte's offset means, and the longer lemmas are in proofs/.
+// - Proofs: offsets and selection_spec define the claims' terms, and the longer lemmas are in
+//   proofs/.
 // - Storage: state has the tables, and vault has the arrays on disk.
 // - Routes: datasets, files, uploads and downloads. Their JSON is in descriptions.
 

@@ -1,7 +1,14 @@
 // Which of a grid's points lie in the ranges that a caller names, or nearest to their values.
+// The terms in its claims are from selection_spec.stet.
+part proofs/selection
+
 import ./arcs { Arc, Window }
 import ./axes { Axis, Coordinate, PerAxis, full_turn, half_turn, per_axis }
 import ./grids { Grid, Points }
+import ./selection_spec {
+  distance, has_no_points, is_chosen, is_empty, is_exact, is_global, is_nearest, is_selected, label,
+  rises,
+}
 
 // Both ends are included. A range of longitude runs east from `from`, across the seam if need be.
 pub data Range { from: Coordinate, to: Coordinate }
@@ -20,41 +27,6 @@ pub fn Choice.up_to(self, last: Coordinate) -> Choice {
   match self {
     :within(range) => :within(Range { ..range, to: min(range.to, last) })
     :near(value) => :near(min(value, last))
-  }
-}
-
-// A choice got the arc `was` of the `earlier` times, and more have been added since. Cut off at one
-// of those earlier times, it's still not refused, and gets just the points of `was` up to there.
-pub proof fn later_times_are_left_out(
-  earlier: Points,
-  times: Points,
-  choice: Choice,
-  was: Arc,
-  last: Int,
-) {
-  require earlier.size <= times.size, every i in 0..earlier.size { times[i] == earlier[i] }
-  require is_chosen(:time, earlier, choice, was), was.first <= last < earlier.size
-  claim not has_no_points(:time, times, choice.up_to(times[last]))
-  claim every now: Arc {
-    if is_chosen(:time, times, choice.up_to(times[last]), now) {
-      every i in 0..times.size { now.has(i) == (was.has(i) and i <= last) }
-    }
-  }
-
-  match choice {
-    :within(range) => {
-      prove includes(:time, range, earlier[was.first])
-      prove every i in 0..times.size { (times[i] <= times[last]) == (i <= last) }
-    }
-    :near(value) => {
-      spec cut = min(value, times[last])
-      prove every i in 0..times.size { (times[i] <= times[last]) == (i <= last) }
-      prove is_nearest(:time, times, cut, was.first)
-      prove not is_past_an_end(:time, times, cut, was.first)
-      prove every i in 0..times.size {
-        if is_nearest(:time, times, cut, i) { i == was.first }
-      }
-    }
   }
 }
 
@@ -80,11 +52,13 @@ fn choose(axis: Axis, points: Points, choice: Choice) -> Arc {
   claim if succeeds { rises(axis, points, choice, result) }
   claim if fails { has_no_points(axis, points, choice) }
 
-  // A mooring is never given a point that's over half of the axis's widest gap away, but for
-  // rounding.
+  // A mooring is never given a point that's over half of the axis's widest gap away, plus the
+  // margin.
   claim if succeeds and choice is :near(value) {
     away = distance(axis, points[result.first], value)
-    away == 0 or any i in 1..points.size { 2 * (away - margin(axis)) <= points[i] - points[i - 1] }
+    away == 0 or any i in 1..points.size {
+      2 * (away - selection_spec.margin(axis)) <= points[i] - points[i - 1]
+    }
   }
 
   // A global grid has a point for a mooring anywhere on earth.
@@ -95,112 +69,8 @@ fn choose(axis: Axis, points: Points, choice: Choice) -> Arc {
     :within(range) => between(axis, points, range)
     :near(value) => {
       index = nearest(axis, points, value)
-      if is_out_of_reach(axis, points, value, index) { fail NoPoints { axis } }
+      if is_past_an_end(axis, points, value, index) { fail NoPoints { axis } }
       Arc { first: index, count: 1, ring: points.size }
-    }
-  }
-}
-
-// Its end cells reach the poles, or meet at the seam, give or take 0.0001 degree each for rounding.
-spec fn is_global(axis: Axis, points: [Coordinate]) -> Bool {
-  if points.size < 2 { return false }
-  (first, last) = (points[0], points[points.size - 1])
-  (first_gap, last_gap) = (points[1] - first, last - points[points.size - 2])
-  rounding = axes.degree / 10_000
-  match axis {
-    :time | :depth => false
-    :latitude => 2 * (first + 90 * axes.degree - rounding) <= first_gap
-      and 2 * (90 * axes.degree - last - rounding) <= last_gap
-    :longitude => first + full_turn - last - 2 * rounding <= min(first_gap, last_gap)
-  }
-}
-
-// The arc has just the grid's points that were chosen, from the lowest to the highest.
-pub spec fn is_selected(axis: Axis, grid: Grid, choice: Choice, arc: Arc) -> Bool {
-  is_chosen(axis, grid.axes.along(axis), choice, arc)
-    and rises(axis, grid.axes.along(axis), choice, arc)
-}
-
-spec fn is_chosen(axis: Axis, points: [Coordinate], choice: Choice, arc: Arc) -> Bool {
-  match choice {
-    :within(range) => is_exact(axis, points, range, arc)
-    :near(value) => arc.ring == points.size
-      and arc.count == 1
-      and is_nearest(axis, points, value, arc.first)
-      and not is_past_an_end(axis, points, value, arc.first)
-  }
-}
-
-spec fn has_no_points(axis: Axis, points: [Coordinate], choice: Choice) -> Bool {
-  match choice {
-    :within(range) => is_empty(axis, points, range)
-    :near(value) => any index in 0..points.size {
-      is_nearest(axis, points, value, index) and is_past_an_end(axis, points, value, index)
-    }
-  }
-}
-
-spec fn includes(axis: Axis, range: Range, point: Int) -> Bool {
-  if axis != :longitude { return range.from <= point <= range.to }
-  range.to - range.from >= full_turn
-    or (point - range.from).floor_mod(full_turn) <= (range.to - range.from).floor_mod(full_turn)
-}
-
-spec fn is_exact(axis: Axis, points: [Coordinate], range: Range, arc: Arc) -> Bool {
-  arc.ring == points.size
-    and every i in 0..points.size { arc.has(i) == includes(axis, range, points[i]) }
-}
-
-spec fn is_empty(axis: Axis, points: [Coordinate], range: Range) -> Bool {
-  every i in 0..points.size { not includes(axis, range, points[i]) }
-}
-
-pub spec fn distance(axis: Axis, a: Int, b: Int) -> Int {
-  if axis != :longitude { return max(a - b, b - a) }
-  min((a - b).floor_mod(full_turn), (b - a).floor_mod(full_turn))
-}
-
-// No point is nearer, and if another is as near, this is the one that comes before the value.
-spec fn is_nearest(axis: Axis, points: [Coordinate], value: Coordinate, index: Int) -> Bool {
-  0 <= index < points.size and every i in 0..points.size {
-    (own, other) = (distance(axis, points[index], value), distance(axis, points[i], value))
-    i == index or own < other or (own == other and label(axis, :near(value), points[index]) < value)
-  }
-}
-
-// 0.0001 degree of latitude or longitude, and nothing on the other axes.
-spec fn margin(axis: Axis) -> Int {
-  if axis is :latitude | :longitude { axes.degree / 10_000 } else { 0 }
-}
-
-// The point is an end, and the value is beyond it by over half of the gap to its neighbor, plus the
-// margin.
-spec fn is_past_an_end(axis: Axis, points: [Coordinate], value: Coordinate, index: Int) -> Bool {
-  require 0 <= index < points.size
-
-  point = label(axis, :near(value), points[index])
-  if points.size == 1 { return value != point }
-  (index == 0 and 2 * (point - value - margin(axis)) > points[1] - points[0])
-    or (index == points.size - 1
-      and 2 * (value - point - margin(axis)) > points[index] - points[index - 1])
-}
-
-// What a description calls a point. A meridian has many numbers, and this is the first of them
-// from the range's western end on, or the one within half a turn of the value.
-pub spec fn label(axis: Axis, choice: Choice, point: Int) -> Int {
-  west = match choice {
-    :within(range) => range.from
-    :near(value) => value - 180 * axes.degree
-  }
-
-  if axis == :longitude { west + (point - west).floor_mod(full_turn) } else { point }
-}
-
-// So even a whole turn has to begin at the first point that's east of the range's western end.
-spec fn rises(axis: Axis, points: [Coordinate], choice: Choice, arc: Arc) -> Bool {
-  arc.ring == points.size and every j in 0..arc.count {
-    every i in 0..j {
-      label(axis, choice, points[arc.index(i)]) < label(axis, choice, points[arc.index(j)])
     }
   }
 }
@@ -278,18 +148,18 @@ fn nearest(axis: Axis, points: Points, value: Coordinate) -> Int {
 }
 
 // Whether a value is too far outside the axis to be given its nearest point.
-fn is_out_of_reach(axis: Axis, points: Points, value: Coordinate, index: Int) -> Bool {
+fn is_past_an_end(axis: Axis, points: Points, value: Coordinate, index: Int) -> Bool {
   require 0 <= index < points.size
-  claim result == is_past_an_end(axis, points, value, index)
+  claim result == selection_spec.is_past_an_end(axis, points, value, index)
 
   away = displacement(axis, value, points[index])
   last = points.size - 1
   if last == 0 { return away != 0 }
 
   // Rounding, as to float32, may leave a global grid's end cells just short of the seam or a pole.
-  slack = if axis is :time | :depth { 0 } else { axes.degree / 10_000 }
-  if index == 0 and away > 0 { return 2 * (away - slack) > points[1] - points[0] }
-  index == last and 2 * (-away - slack) > points[last] - points[last - 1]
+  margin = if axis is :time | :depth { 0 } else { axes.degree / 10_000 }
+  if index == 0 and away > 0 { return 2 * (away - margin) > points[1] - points[0] }
+  index == last and 2 * (-away - margin) > points[last] - points[last - 1]
 }
 
 // The coordinates of the selected points. Longitudes are numbered from the range's western end, so

@@ -8,6 +8,7 @@ import ./layouts { Order }
 import ./offsets
 import ./queries { Query }
 import ./selection { Choice }
+import ./selection_spec
 import ./state { Content, File, State }
 
 // An uploaded file. It shares the stored row, since each download may hold many thousands of these.
@@ -25,7 +26,7 @@ pub type Slice {
   pub readonly sources: List<Source>,
 } where every source in sources { source.file.layout.is_shaped_for(grid) }
   claim every axis: Axis {
-    selection.is_selected(axis, @grid, @choices.along(axis), @box.along(axis).arc)
+    selection_spec.is_selected(axis, @grid, @choices.along(axis), @box.along(axis).arc)
   }
 
 pub fn latest(state: State, dataset: Str, query: Query) -> Slice {
@@ -65,7 +66,7 @@ fn without_later_times(choices: PerAxis<Choice>, grid: Grid, time_count: Int?) -
 fn box_of(grid: Grid, choices: PerAxis<Choice>, strides: PerAxis<Stride>) -> PerAxis<Window> {
   claim if succeeds {
     every axis: Axis {
-      selection.is_selected(axis, grid, choices.along(axis), result.along(axis).arc)
+      selection_spec.is_selected(axis, grid, choices.along(axis), result.along(axis).arc)
         and result.along(axis).stride == strides.along(axis)
     }
   }
@@ -155,7 +156,7 @@ pub fn Slice.coordinates(self, axis: Axis) -> List<Coordinate> {
   // No point of the axis is nearer to a value than the one that it's given.
   claim if @choices.along(axis) is :near(value) {
     result.size == 1 and every point in @grid.axes.along(axis) {
-      max(result[0] - value, value - result[0]) <= selection.distance(axis, point, value)
+      max(result[0] - value, value - result[0]) <= selection_spec.distance(axis, point, value)
     }
   }
 
@@ -163,7 +164,7 @@ pub fn Slice.coordinates(self, axis: Axis) -> List<Coordinate> {
   claim every cell in 0..offsets.cells_from(@box, @order, 0) {
     point = @grid.axes.along(axis)[offsets.point(@box, @order, cell, axis)]
     result[offsets.position(@box, @order, cell, axis)]
-      == selection.label(axis, @choices.along(axis), point)
+      == selection_spec.label(axis, @choices.along(axis), point)
   }
 
   selection.coordinates(axis, @grid.axes.along(axis), @choices.along(axis), @box.along(axis))
