@@ -180,18 +180,19 @@ fn block_at(box: PerAxis<Window>, order: Order, cell: Int, max_cells: Int) -> Pe
   claim cells_from(result, order, 0) <= max_cells
   claim is_stretch_of(result, box, order, cell)
 
-  var block = box, stride = arcs.cells_in(box), rest = cell
+  // At each axis, `pitch` becomes the number of the box's cells from one point to the next.
+  var block = box, pitch = arcs.cells_in(box), rest = cell
   for level, axis in order {
-    invariant stride == cells_from(box, order, level) and rest == cell % stride
+    invariant pitch == cells_from(box, order, level) and rest == cell % pitch
     invariant is_narrowed(block, box, order, cell, level, level)
 
     proof offsets.next_position(box, order, cell, level)
     window = box.along(axis)
-    stride /= window.count
-    offset = rest / stride
-    rest %= stride
-    if rest == 0 and stride <= max_cells {
-      block.along(axis) = window.part(offset, min(window.count - offset, max_cells / stride))
+    pitch /= window.count
+    offset = rest / pitch
+    rest %= pitch
+    if rest == 0 and pitch <= max_cells {
+      block.along(axis) = window.part(offset, min(window.count - offset, max_cells / pitch))
       proof narrowed_is_stretch(block, box, order, cell, level)
       return block
     }

@@ -31,8 +31,8 @@ pub spec fn level_of(order: Order, axis: Axis) -> Int {
   order.find(axis) else 4
 }
 
-// The number of cells from one to its neighbor along an axis.
-pub spec fn stride(box: PerAxis<Window>, order: Order, axis: Axis) -> Int {
+// An axis's pitch is how far apart two neighboring cells are stored. This one is in cells.
+pub spec fn pitch(box: PerAxis<Window>, order: Order, axis: Axis) -> Int {
   cells_from(box, order, level_of(order, axis) + 1)
 }
 
@@ -43,7 +43,7 @@ pub spec fn position(box: PerAxis<Window>, order: Order, cell: Int, axis: Axis) 
   require cell >= 0
   claim 0 <= result < box.along(axis).count
 
-  cell / stride(box, order, axis) % box.along(axis).count
+  cell / pitch(box, order, axis) % box.along(axis).count
 }
 
 // The index of that cell's point on the grid's axis.

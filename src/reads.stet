@@ -48,8 +48,8 @@ pub fn runs(layout: Layout, block: PerAxis<Window>, order: Order) -> List<Run> {
   }
 
   cell_size = layout.cell.size()
-  in_file = strides(layout.box(), layout.order, cell_size)
-  in_block = strides(block, order, cell_size)
+  in_file = byte_pitches(layout.box(), layout.order, cell_size)
+  in_block = byte_pitches(block, order, cell_size)
   legs = per_axis(axis => Leg {
     extent: layout.extents.along(axis),
     window: block.along(axis),
@@ -74,7 +74,7 @@ pub fn runs(layout: Layout, block: PerAxis<Window>, order: Order) -> List<Run> {
   legs.along(layout.order[3]).runs(corners)
 }
 
-// One axis of a file and of a block, with the bytes from a cell to its neighbor in each.
+// One axis of a file and of a block, with its pitch in each, in bytes.
 data Leg { extent: Extent, window: Window, in_file: Int, in_block: Int }
 
 fn Leg.spans(self) -> List<Span> {
@@ -165,19 +165,19 @@ fn Leg.runs(self, starts: [Corner]) -> List<Run> {
   found
 }
 
-// The number of bytes from a cell to its neighbor along each axis.
-fn strides(box: PerAxis<Window>, order: Order, cell_size: Int) -> PerAxis<Int> {
+// Each axis's pitch, which is how far apart two neighboring cells are stored, in bytes.
+fn byte_pitches(box: PerAxis<Window>, order: Order, cell_size: Int) -> PerAxis<Int> {
   claim every level in 0..4 {
     result.along(order[level]) == cells_from(box, order, level + 1) * cell_size
   }
 
-  var found = per_axis(_ => 0), stride = cell_size
+  var found = per_axis(_ => 0), pitch = cell_size
   for done, axis in reverse order {
-    invariant stride == cells_from(box, order, done) * cell_size
+    invariant pitch == cells_from(box, order, done) * cell_size
 
     prove offsets.level_of(order, axis) == done
-    found.along(axis) = stride
-    stride *= box.along(axis).count
+    found.along(axis) = pitch
+    pitch *= box.along(axis).count
   }
 
   found

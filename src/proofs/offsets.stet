@@ -114,11 +114,11 @@ pub spec fn bytes_along(
 ) -> Int {
   opaque
 
-  at.along(axis) * (stride(box, order, axis) * cell_size)
+  at.along(axis) * (pitch(box, order, axis) * cell_size)
 }
 
-// A cell's offset is the sum of the strides that lead to it, in whatever order they're taken.
-pub proof fn sum_of_strides(
+// A cell's offset is the sum of the pitches that lead to it, in whatever order they're taken.
+pub proof fn sum_of_pitches(
   box: PerAxis<Window>,
   order: Order,
   at: Position,

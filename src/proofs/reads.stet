@@ -198,8 +198,8 @@ spec fn are_legs(legs: PerAxis<Leg>, layout: Layout, block: PerAxis<Window>, ord
     leg = legs.along(axis)
     leg.extent == layout.extents.along(axis)
       and leg.window == block.along(axis)
-      and leg.in_file == offsets.stride(layout.box(), layout.order, axis) * layout.cell.size()
-      and leg.in_block == offsets.stride(block, order, axis) * layout.cell.size()
+      and leg.in_file == offsets.pitch(layout.box(), layout.order, axis) * layout.cell.size()
+      and leg.in_block == offsets.pitch(block, order, axis) * layout.cell.size()
   }
 }
 
@@ -224,7 +224,7 @@ proof fn leg_length(
 spec data Positions { in_file: Position, in_block: Position }
 
 // Whether a cell's positions are the same points along the first `levels` axes, and those axes'
-// strides lead to these offsets.
+// pitches lead to these offsets.
 spec fn leads_to(
   legs: PerAxis<Leg>,
   order: Order,
@@ -369,8 +369,8 @@ proof fn whole_path(
       and at == offsets.number(layout.box(), layout.order, cell.in_file, 4) * layout.cell.size()
       and to == offsets.number(block, order, cell.in_block, 4) * layout.cell.size())
 
-  offsets.sum_of_strides(layout.box(), layout.order, cell.in_file, layout.cell.size(), layout.order)
-  offsets.sum_of_strides(block, order, cell.in_block, layout.cell.size(), layout.order)
+  offsets.sum_of_pitches(layout.box(), layout.order, cell.in_file, layout.cell.size(), layout.order)
+  offsets.sum_of_pitches(block, order, cell.in_block, layout.cell.size(), layout.order)
   prove every axis: Axis { layout.order[offsets.level_of(layout.order, axis)] == axis }
   prove every axis: Axis {
     offsets.bytes_along(block, order, cell.in_block, layout.cell.size(), axis)
